@@ -1,0 +1,68 @@
+// A recurring job, and the minutes at which it's running.
+import ./week { Minute, minutes_per_week, wrap }
+
+pub type RunLength = Int where 1 <= it <= minutes_per_week
+
+pub data Job {
+  // When each run starts, before the job is moved. It's shared, as the UI copies jobs at each key.
+  starts: Frozen<List<Minute>>,
+  length: RunLength,
+  // How much later than `starts` every run has been moved.
+  shift: Minute = 0,
+}
+
+// Whether a run is going at `minute`. It's over at the minute that it ends, and one that's still
+// going when the week ends carries on into Monday.
+pub spec fn covers(start: Minute, length: Int, minute: Minute) -> Bool {
+  start <= minute < start + length or minute + minutes_per_week < start + length
+}
+
+// How many of these runs are going at `minute`.
+pub spec fn going(starts: [Minute], length: Int, minute: Minute) -> Int {
+  starts.count(start => covers(start, length, minute))
+}
+
+// How many runs of the job are going at `minute`. The claims of the other modules rest on this.
+pub spec fn running(job: Job, minute: Minute) -> Int {
+  going(job.starts, job.length, (minute - job.shift).floor_mod(minutes_per_week))
+}
+
+// Returns how many runs are going at each minute of the week.
+pub fn Job.profile(self) -> List<Int> {
+  claim result.size == minutes_per_week
+  claim every minute in 0..minutes_per_week { result[minute] == running(self, minute) }
+
+  unmoved = count_going(@starts, @length)
+  List.filled_by(minutes_per_week, minute => unmoved[wrap(minute - @shift)])
+}
+
+// This adds up starts and ends, so that its time doesn't depend on how long the runs are.
+fn count_going(starts: [Minute], length: RunLength) -> List<Int> {
+  claim result.size == minutes_per_week
+  claim every minute in 0..minutes_per_week { result[minute] == going(starts, length, minute) }
+
+  var changes = List.filled(minutes_per_week, 0), carried_over = 0
+  for done, start in starts {
+    invariant changes.size == minutes_per_week
+    invariant carried_over == going(starts[..done], length, minutes_per_week - 1)
+    invariant every minute in 0..minutes_per_week {
+      changes[minute]
+        == going(starts[..done], length, minute) - going(starts[..done], length, wrap(minute - 1))
+    }
+
+    changes[start] += 1
+    changes[wrap(start + length)] -= 1
+    if start + length >= minutes_per_week { carried_over += 1 }
+  }
+
+  var counts = List<Int>(), count = carried_over
+  for minute in 0..minutes_per_week {
+    invariant counts.size == minute and count == going(starts, length, wrap(minute - 1))
+    invariant every earlier in 0..minute { counts[earlier] == going(starts, length, earlier) }
+
+    count += changes[minute]
+    counts.push(count)
+  }
+
+  counts
+}

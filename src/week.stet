@@ -1,0 +1,14 @@
+// The week as a circle of minutes. Minute 0 is Monday 00:00, and Sunday 23:59 is followed by it.
+
+pub const minutes_per_hour = 60
+pub const hours_per_day = 24
+pub const days_per_week = 7
+pub const minutes_per_day = hours_per_day * minutes_per_hour
+pub const minutes_per_week = days_per_week * minutes_per_day
+
+pub type Minute = Int where 0 <= it < minutes_per_week
+
+// Goes round the week as many times as it takes, in either direction.
+pub fn wrap(minutes: Int) -> Minute { minutes.floor_mod(minutes_per_week) }
+
+expect wrap(-1) == 10079 and wrap(10080) == 0 and wrap(61) == 61
