@@ -36,6 +36,15 @@ pub fn Job.profile(self) -> List<Int> {
   List.filled_by(minutes_per_week, minute => unmoved[wrap(minute - @shift)])
 }
 
+// Returns the job with every run this much later.
+pub fn Job.moved(self, later_by: Minute) -> Job {
+  claim every minute in 0..minutes_per_week {
+    running(result, wrap(minute + later_by)) == running(self, minute)
+  }
+
+  Job { ..self, shift: wrap(@shift + later_by) }
+}
+
 // This adds up starts and ends, so that its time doesn't depend on how long the runs are.
 fn count_going(starts: [Minute], length: RunLength) -> List<Int> {
   claim result.size == minutes_per_week

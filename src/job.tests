@@ -1,6 +1,4 @@
-fn job_at(take starts: List<Minute>, length: RunLength, shift: Minute = 0) -> Job {
-  Job { starts: Frozen.of(starts), length, shift }
-}
+import ./fixtures { job_at }
 
 fn busy_minutes(job: Job) -> List<Int> {
   var minutes = List<Int>()

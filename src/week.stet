@@ -3,6 +3,7 @@
 pub const minutes_per_hour = 60
 pub const hours_per_day = 24
 pub const days_per_week = 7
+pub const hours_per_week = days_per_week * hours_per_day
 pub const minutes_per_day = hours_per_day * minutes_per_hour
 pub const minutes_per_week = days_per_week * minutes_per_day
 
@@ -12,3 +13,6 @@ pub type Minute = Int where 0 <= it < minutes_per_week
 pub fn wrap(minutes: Int) -> Minute { minutes.floor_mod(minutes_per_week) }
 
 expect wrap(-1) == 10079 and wrap(10080) == 0 and wrap(61) == 61
+
+// One cell of the grid. Hour 0 is Monday from 00:00 to 00:59.
+pub type Hour = Int where 0 <= it < hours_per_week

@@ -1,0 +1,94 @@
+// The jobs as they've been moved so far, and how many are running at each minute.
+import ./job { Job, running }
+import ./week { Hour, Minute, minutes_per_hour, minutes_per_week }
+
+// How many runs of all these jobs are going at `minute`.
+pub spec fn load_at(jobs: [Job], minute: Minute) -> Int { jobs.sum(each => running(each, minute)) }
+
+// What it takes to undo a move.
+pub data Step { index: Size, shift_before: Minute }
+
+pub type Plan {
+  pub readonly jobs: List<Job>,
+  pub readonly load: List<Int>,
+  pub readonly history: List<Step> = [],
+}
+  claim @load.size == minutes_per_week
+  // The counts are never out of date.
+  claim every minute in 0..minutes_per_week { @load[minute] == load_at(@jobs, minute) }
+  claim every step in @history { step.index < @jobs.size }
+
+pub fn Plan.new(take jobs: List<Job>) -> Plan {
+  claim result.jobs == old jobs and result.history.is_empty()
+
+  var load = List.filled(minutes_per_week, 0)
+  for done, each in jobs {
+    invariant load.size == minutes_per_week
+    invariant every minute in 0..minutes_per_week { load[minute] == load_at(jobs[..done], minute) }
+
+    profile = each.profile()
+    load = List.filled_by(minutes_per_week, minute => load[minute] + profile[minute])
+  }
+
+  Plan { jobs, load }
+}
+
+// The most runs that are going at the same moment, in the whole week.
+pub fn Plan.peak(self) -> Int {
+  claim every minute in 0..minutes_per_week { load_at(@jobs, minute) <= result }
+  claim any minute in 0..minutes_per_week { load_at(@jobs, minute) == result }
+
+  @peak_between(0, minutes_per_week)
+}
+
+// The same for one cell of the grid.
+pub fn Plan.hour_peak(self, hour: Hour) -> Int {
+  claim every minute in hour * 60..(hour + 1) * 60 { load_at(@jobs, minute) <= result }
+  claim any minute in hour * 60..(hour + 1) * 60 { load_at(@jobs, minute) == result }
+
+  @peak_between(hour * minutes_per_hour, (hour + 1) * minutes_per_hour)
+}
+
+pub fn Plan.peak_between(self, first: Minute, end: Int) -> Int {
+  require first < end <= minutes_per_week
+
+  @load[first..end].max() else panic("the range isn't empty")
+}
+
+pub fn Plan.move(edit self, index: Size, later_by: Minute) {
+  require index < @jobs.size
+  claim @jobs == (old @jobs).with_item_at(index, (old @jobs)[index].moved(later_by))
+  claim @history == old @history + [Step { index, shift_before: (old @jobs)[index].shift }]
+
+  @history.push(Step { index, shift_before: @jobs[index].shift })
+  @replace_job(index, @jobs[index].moved(later_by))
+}
+
+// Takes back the latest move. Returns which job that had moved, or none if there are no moves left.
+pub fn Plan.undo(edit self) -> Size? {
+  claim (result is none) == (old @history).is_empty()
+
+  step = try @history.pop()
+  @replace_job(step.index, Job { ..@jobs[step.index], shift: step.shift_before })
+  step.index
+}
+
+fn Plan.replace_job(edit self, index: Size, take replacement: Job) {
+  require index < @jobs.size
+
+  before = @jobs[index].profile()
+  after = replacement.profile()
+  @load = List.filled_by(minutes_per_week, minute => @load[minute] - before[minute] + after[minute])
+  @jobs[index] = replacement
+}
+
+// This is only here for its claim. The history is restored too, so the claim extends to any number
+// of moves followed by as many undos.
+pub fn undo_reverses_a_move(plan: Plan, index: Size, later_by: Minute) -> Bool {
+  require index < plan.jobs.size
+  claim result
+
+  var changed = copy plan
+  changed.move(index, later_by)
+  changed.undo() == index and changed == plan
+}
