@@ -16,3 +16,8 @@ expect wrap(-1) == 10079 and wrap(10080) == 0 and wrap(61) == 61
 
 // One cell of the grid. Hour 0 is Monday from 00:00 to 00:59.
 pub type Hour = Int where 0 <= it < hours_per_week
+
+// Minutes since midnight.
+pub type TimeOfDay = Int where 0 <= it < minutes_per_day
+
+pub const day_names: [Str; 7] = ["Mon", "Tue", "Wed", "Thu", "Fri", "Sat", "Sun"]

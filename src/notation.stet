@@ -1,0 +1,121 @@
+// The words of a job's line, which is `DAYS START DURATION NAME`. README.md describes them.
+import ./job { RunLength }
+import ./week {
+  Minute, TimeOfDay, day_names, days_per_week, hours_per_day, minutes_per_day, minutes_per_hour,
+  minutes_per_week, wrap,
+}
+
+// Why a line can't be read.
+pub table Problem | message: Str {
+  too_few_words   | "expected DAYS START DURATION NAME"
+  bad_days        | "expected days such as daily, mon-fri or sat,sun"
+  bad_start       | "expected a start such as 02:00, 00:10/6h or 09:00-17:00/30m"
+  bad_interval    | "expected whole minutes after the slash, from 1m to 24h"
+  bad_duration    | "expected a duration such as 90s, 45m or 1h30m, up to 7d"
+}
+
+type Interval = Int where 1 <= it <= minutes_per_day
+
+// When a job starts: at `first` on each of its days, and then at each `interval` until `last`,
+// which may be after midnight. With no `last`, that goes on for 24 hours.
+pub type Timing { is_on_day: [Bool; 7], first: TimeOfDay, last: TimeOfDay?, interval: Interval }
+
+pub fn Timing.parse(days: [u8], start: [u8]) -> Timing {
+  is_on_day = parse_days(days) else fail Problem.bad_days
+  (window, interval_text) = start.cut('/')
+  (first_text, last_text) = window.cut('-')
+  first = parse_time(first_text) else fail Problem.bad_start
+
+  var timing = Timing { is_on_day, first, last: none, interval: minutes_per_day }
+  if last_text is some(text) {
+    if interval_text is none { fail Problem.bad_start }
+    timing.last = parse_time(text) else fail Problem.bad_start
+  }
+
+  if interval_text is some(text) {
+    timing.interval = parse_interval(text) else fail Problem.bad_interval
+  }
+
+  timing
+}
+
+// When each of the week's runs starts.
+pub fn Timing.starts(self) -> List<Minute> {
+  span = if @last is some(last) {
+    (last - @first).floor_mod(minutes_per_day)
+  } else {
+    minutes_per_day - 1
+  }
+
+  var starts = List<Minute>()
+  for day, is_on in @is_on_day {
+    if not is_on { continue }
+    for repeat in 0..=span / @interval {
+      starts.push(wrap(day * minutes_per_day + @first + repeat * @interval))
+    }
+  }
+
+  starts
+}
+
+// Rounding up to a whole minute doesn't change which runs overlap, since they all start on one.
+pub fn parse_duration(word: [u8]) -> RunLength? {
+  RunLength.of((try parse_seconds(word)).ceil_div(60))
+}
+
+fn parse_interval(word: [u8]) -> Interval? {
+  seconds = try parse_seconds(word)
+  if seconds % 60 == 0 { Interval.of(seconds / 60) } else { none }
+}
+
+const digits = ascii_set("0123456789")
+
+table unit_seconds(unit: u8) -> Int? {
+  's'  => 1
+  'm'  => 60
+  'h'  => 3600
+  'd'  => 86_400
+  else => none
+}
+
+// Reads numbers that each have a unit, such as "1h30m".
+fn parse_seconds(word: [u8]) -> Int? {
+  var seconds = 0, at = 0
+  while at < word.size {
+    unit_at = word.skip(at, digits)
+    number = try word[at..unit_at].parse_digits(10)
+    unit = try unit_seconds(try word.get(unit_at))
+    seconds = try seconds.checked_add(try number.checked_mul(unit))
+    at = unit_at + 1
+  }
+
+  seconds
+}
+
+fn parse_time(word: [u8]) -> TimeOfDay? {
+  (hour_text, some(minute_text)) = word.cut(':') else return none
+  if hour_text.size > 2 or minute_text.size != 2 { return none }
+
+  hour = try hour_text.parse_digits(10)
+  minute = try minute_text.parse_digits(10)
+  if hour >= hours_per_day or minute >= minutes_per_hour { return none }
+  hour * minutes_per_hour + minute
+}
+
+fn parse_days(word: [u8]) -> [Bool; 7]? {
+  if word.equals_no_case_ascii("daily") { return [true; 7] }
+
+  var is_on_day = [false; 7]
+  for range in word.split(',') {
+    (first_name, last_name) = range.cut('-')
+    first = try parse_day(first_name)
+    last = try parse_day(last_name else first_name)
+    for later in 0..=(last - first).floor_mod(days_per_week) {
+      is_on_day[(first + later) % days_per_week] = true
+    }
+  }
+
+  is_on_day
+}
+
+fn parse_day(name: [u8]) -> Int? { day_names.find_where(day => name.equals_no_case_ascii(day)) }

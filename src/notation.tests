@@ -1,0 +1,64 @@
+fn starts_of(days: Str, start: Str) -> List<Minute> { Timing.parse(days, start).starts() }
+
+test "days are listed, or given as ranges that may pass Sunday" {
+  expect starts_of("mon", "02:00") == [120]
+  expect starts_of("Sun", "23:59") == [10079]
+  expect starts_of("tue-wed,SAT", "0:00") == [1440, 2880, 7200]
+  expect starts_of("sat-mon", "00:01") == [1, 7201, 8641]
+  expect starts_of("daily", "00:00") == [0, 1440, 2880, 4320, 5760, 7200, 8640]
+}
+
+test "a day that's named twice has one run" {
+  expect starts_of("mon,mon-tue", "00:00") == [0, 1440]
+}
+
+test "an interval repeats for 24 hours" {
+  expect starts_of("mon", "00:00/8h") == [0, 480, 960]
+  expect starts_of("mon", "00:00/7h") == [0, 420, 840, 1260]
+  expect starts_of("sun", "20:00/12h") == [9840, 480]
+  expect starts_of("daily", "00:00/1m").size == 10080
+}
+
+test "a window includes its end, and may cross midnight" {
+  expect starts_of("mon", "09:00-10:00/30m") == [540, 570, 600]
+  expect starts_of("mon", "09:00-09:59/30m") == [540, 570]
+  expect starts_of("mon", "09:00-09:00/30m") == [540]
+  expect starts_of("sun", "23:00-01:00/1h") == [10020, 0, 60]
+}
+
+test "wrong days are refused" {
+  days = each("", "monday", "mon,", "-fri", "mon-", "mon-tue-wed", "daily,mon", "*")
+  expect starts_of(days, "02:00") fails :bad_days
+}
+
+test "wrong starts are refused" {
+  start =
+    each("", "2", "24:00", "02:60", "2:5", ":30", "002:00", "+2:00", "09:00-17:00", "9:00-/1h")
+  expect starts_of("mon", start) fails :bad_start
+}
+
+test "wrong intervals are refused" {
+  interval = each("", "0m", "90s", "25h", "15", "1h/2h")
+  expect starts_of("mon", "02:00/{interval}") fails :bad_interval
+}
+
+test "a duration is rounded up to a minute" {
+  expect parse_duration("1s") == 1 and parse_duration("60s") == 1 and parse_duration("61s") == 2
+  expect parse_duration("1h30m") == 90 and parse_duration("7d") == 10080
+}
+
+test "wrong durations are refused" {
+  word = each(
+    "",
+    "0m",
+    "45",
+    "m",
+    "1.5h",
+    "-5m",
+    "7d1s",
+    "1h30",
+    "9223372036854775807s",
+    "9223372036854775807d",
+  )
+  expect parse_duration(word) is none
+}
