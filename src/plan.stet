@@ -41,7 +41,10 @@ pub fn Plan.peak(self) -> Int {
   @peak_between(0, minutes_per_week)
 }
 
-// The same for one cell of the grid.
+// The first minute at which the week is at its peak.
+pub fn Plan.peak_minute(self) -> Minute { @load.find(@peak()) else panic("the peak is reached") }
+
+// The peak of one cell of the grid.
 pub fn Plan.hour_peak(self, hour: Hour) -> Int {
   claim every minute in hour * 60..(hour + 1) * 60 { load_at(@jobs, minute) <= result }
   claim any minute in hour * 60..(hour + 1) * 60 { load_at(@jobs, minute) == result }

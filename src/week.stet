@@ -21,3 +21,16 @@ pub type Hour = Int where 0 <= it < hours_per_week
 pub type TimeOfDay = Int where 0 <= it < minutes_per_day
 
 pub const day_names: [Str; 7] = ["Mon", "Tue", "Wed", "Thu", "Fri", "Sat", "Sun"]
+
+// Such as "02:05".
+pub fn clock_text(minute: Minute) -> Text {
+  time = minute % minutes_per_day
+  "{(time / minutes_per_hour).zero_pad(2)}:{(time % minutes_per_hour).zero_pad(2)}"
+}
+
+// Such as "Tue 02:05".
+pub fn moment_text(minute: Minute) -> Text {
+  "{day_names[minute / minutes_per_day]} {clock_text(minute)}"
+}
+
+expect moment_text(0) == "Mon 00:00" and moment_text(10079) == "Sun 23:59"

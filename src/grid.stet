@@ -1,0 +1,91 @@
+// Draws the week, with a row for each day and a column for each hour.
+import extra/tui { Frame, Style }
+import ./app { App }
+import ./heat
+import ./week { Hour, day_names, days_per_week, hours_per_day }
+
+const heading = Style { dim: true }
+const cursor_heading = Style { bold: true }
+
+// The hours take one row above the days, and the legend takes one below.
+pub fn height(rows_per_day: Size) -> Size { days_per_week * rows_per_day + 2 }
+
+pub fn draw(edit frame: Frame, app: App, rows_per_day: Size) {
+  draw_hours(edit frame, app.cursor % hours_per_day)
+  for day, name in day_names {
+    top = 1 + day * rows_per_day
+    style = if day == app.cursor / hours_per_day { cursor_heading } else { heading }
+    frame.put(left_edge(frame, 0) - 4, top + (rows_per_day - 1) / 2, name, style)
+    for hour in 0..hours_per_day {
+      draw_cell(edit frame, app, day * hours_per_day + hour, top, rows_per_day)
+    }
+  }
+
+  draw_legend(edit frame, app.opening_peak, height(rows_per_day) - 1)
+}
+
+// The cells stretch to fill the width. The wider margin makes them all equal at 80 columns.
+fn left_edge(frame: Frame, hour_of_day: Int) -> Int {
+  margin = if frame.columns >= 80 { 8 } else { 4 }
+  margin + hour_of_day * max(frame.columns - margin, hours_per_day) / hours_per_day
+}
+
+fn cell_width(frame: Frame, hour_of_day: Int) -> Int {
+  left_edge(frame, hour_of_day + 1) - left_edge(frame, hour_of_day)
+}
+
+fn draw_hours(edit frame: Frame, cursor_hour: Int) {
+  // The first cell is the narrowest.
+  step = if cell_width(frame, 0) >= 3 { 1 } else { 3 }
+  for hour in 0..hours_per_day by step {
+    style = if hour == cursor_hour { cursor_heading } else { heading }
+    indent = max(cell_width(frame, hour) - 2, 0) / 2
+    frame.put(left_edge(frame, hour) + indent, 0, hour.zero_pad(2), style)
+  }
+}
+
+fn draw_cell(edit frame: Frame, app: App, hour: Hour, top: Int, rows: Size) {
+  left = left_edge(frame, hour % hours_per_day)
+  width = cell_width(frame, hour % hours_per_day)
+  count = app.plan.hour_peak(hour)
+
+  // The number and the brackets keep the grid usable with no colors.
+  var label = count_text(count, width), style = heat.style(count, app.opening_peak)
+  if hour == app.cursor {
+    style.bold = true
+    if label.char_count() + 2 <= width { label = "[{label}]" } else { style.reverse = true }
+  }
+
+  for row in 0..rows {
+    frame.put(
+      left,
+      top + row,
+      centered(if row == (rows - 1) / 2 { label } else { "" }, width),
+      style,
+    )
+  }
+}
+
+// A number that doesn't fit is replaced, since a part of it would be misread.
+pub fn count_text(count: Int, width: Int) -> Text {
+  digits = "{count}"
+  if count == 0 { "·" } else if digits.size <= width { digits } else { "+" }
+}
+
+fn centered(text: Str, width: Int) -> Text {
+  text.pad_start((width + text.char_count()) / 2).pad_end(width)
+}
+
+fn draw_legend(edit frame: Frame, opening_peak: Int, row: Int) {
+  frame.put(left_edge(frame, 0), row, "Most at once ", heading)
+  hottest = heat.hottest_count(opening_peak)
+  var shown: Style? = none
+  for count in 0..=hottest + 1 {
+    style = heat.style(count, opening_peak)
+    if style != shown {
+      frame.append(if count > hottest { " more " } else { " {count} " }, style)
+    }
+
+    shown = style
+  }
+}
