@@ -1,5 +1,5 @@
 // A recurring job, and the minutes at which it's running.
-import ./week { Minute, minutes_per_week, wrap }
+import ./week { Hour, Minute, minutes_per_hour, minutes_per_week, wrap }
 
 pub type RunLength = Int where 1 <= it <= minutes_per_week
 
@@ -43,6 +43,34 @@ pub fn Job.moved(self, later_by: Minute) -> Job {
   }
 
   Job { ..self, shift: wrap(@shift + later_by) }
+}
+
+// Whether any run is going at some moment of this hour.
+pub fn Job.runs_in(self, hour: Hour) -> Bool {
+  claim result == any minute in hour * 60..(hour + 1) * 60 { running(self, minute) > 0 }
+
+  found =
+    @starts.first_where(start => touches(wrap(start + @shift), @length, hour)) else return false
+
+  // That run is going either as the hour begins, or when it starts.
+  spec start = wrap(found + @shift)
+  spec witness = if start / 60 == hour { start } else { hour * 60 }
+  prove covers(found, @length, wrap(witness - @shift))
+  prove running(self, witness) > 0
+  true
+}
+
+// When each of those runs starts, the earliest first.
+pub fn Job.starts_of_runs_in(self, hour: Hour) -> List<Minute> {
+  @starts
+    .map(start => wrap(start + @shift))
+    .filter(start => touches(start, @length, hour))
+    .sorted_by(start => wrap(start - (hour + 1) * minutes_per_hour))
+}
+
+fn touches(start: Minute, length: RunLength, hour: Hour) -> Bool {
+  first = hour * minutes_per_hour
+  first <= start < first + minutes_per_hour or wrap(first - start) < length
 }
 
 // This adds up starts and ends, so that its time doesn't depend on how long the runs are.

@@ -30,3 +30,9 @@ test "runs of one job that overlap each count" {
 test "a shift moves every run" {
   expect busy_minutes(job_at([0, 1440], 1, shift: 10075)) == [1435, 10075]
 }
+
+test "an hour has the runs that start in it or carry on into it" {
+  job = job_at([30, 10050, 60, 10020], 60)
+  expect job.starts_of_runs_in(0) == [10050, 30]
+  expect job.runs_in(1) and not job.runs_in(2) and not job.runs_in(166)
+}

@@ -58,6 +58,18 @@ pub fn Plan.peak_between(self, first: Minute, end: Int) -> Int {
   @load[first..end].max() else panic("the range isn't empty")
 }
 
+// The positions of the jobs behind one cell of the grid.
+pub fn Plan.jobs_in(self, hour: Hour) -> List<Size> {
+  claim every index, each in @jobs { result.has(index) == each.runs_in(hour) }
+
+  var found = List<Size>()
+  for index, each in @jobs {
+    if each.runs_in(hour) { found.push(index) }
+  }
+
+  found
+}
+
 pub fn Plan.move(edit self, index: Size, later_by: Minute) {
   require index < @jobs.size
   claim @jobs == (old @jobs).with_item_at(index, (old @jobs)[index].moved(later_by))

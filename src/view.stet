@@ -2,6 +2,7 @@
 import extra/term_ui as ui
 import extra/tui { Run, Style }
 import ./app { App }
+import ./cell
 import ./grid
 import ./heat
 import ./week { days_per_week, hours_per_day, moment_text }
@@ -15,6 +16,8 @@ pub fn show(edit app: App) {
     ui.canvas(height: :fixed(grid.height(rows_per_day)), (edit frame) => {
       grid.draw(edit frame, app, rows_per_day)
     })
+
+    cell.show(app)
   })
 
   ui.label("←↑↓→ look  q quit", style: Style { dim: true })

@@ -66,3 +66,32 @@ test "any size of terminal can be drawn" {
   screen = frame_after(right, size: (columns, rows)).text()
   if columns >= 27 and rows >= 12 { expect screen.contains("Sun") }
 }
+
+fn line_with(screen: Str, text: Str) -> Str {
+  screen.lines().first_where(line => line.contains(text)) else panic("no {text} in {screen}")
+}
+
+test "the jobs behind the cell are listed on a timeline" {
+  screen = screen_after("")
+  expect screen.contains("Tue 02:00–03:00 · 4 jobs, at most 3 at once")
+  expect screen.contains("at once 11111111112233322211·····11111")
+  expect line_with(screen, "backup").contains("Tue 02:00 30m        ███████████████   ")
+  expect line_with(screen, "vacuum").contains("Tue 02:25 10m                    ▐████▌  ")
+}
+
+test "the list follows the cursor" {
+  screen = screen_after(right)
+  expect screen.contains("1 job,") and line_with(screen, "report").contains("Tue 02:50 20m")
+  expect not screen.contains("backup")
+  expect screen_after(left).contains("Nothing runs in this hour.")
+}
+
+test "Monday's list has a run that began on Sunday" {
+  screen = screen_after("", "sun 23:00 2h late\nmon 00:00/20m 5m often")
+  expect line_with(screen, "late").contains("Sun 23:00 2h")
+  expect line_with(screen, "often").contains("Mon 00:00 5m ×3")
+}
+
+test "a list that doesn't fit says so" {
+  expect screen_after("", "mon 02:00 5m job\n".repeat(30)).contains(" of 30")
+}

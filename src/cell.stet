@@ -1,0 +1,97 @@
+// Shows the jobs behind the cursor's cell, on a timeline of its hour.
+import extra/term_ui as ui
+import extra/tui { Frame, Style }
+import ./app { App }
+import ./grid
+import ./heat
+import ./week { clock_text, minutes_per_hour, moment_text, wrap }
+
+const muted = Style { dim: true }
+
+// The ruler, and the count of jobs at once.
+const heading_rows = 2
+
+// Such as "Tue 02:25  1h30m ×2".
+const run_columns = 21
+
+// Where the hour is drawn. On a narrow screen a column is two minutes, one in each half.
+type Timeline { left: Int, minutes_per_column: Int, first_minute: Int }
+
+pub fn show(app: App) {
+  listed = app.plan.jobs_in(app.cursor)
+  first_minute = app.cursor * minutes_per_hour
+  hour = "{moment_text(first_minute)}–{clock_text(wrap(first_minute + minutes_per_hour))}"
+  if listed.is_empty() {
+    return ui.panel(
+      hour,
+      height: :fill,
+      () => ui.label(" Nothing runs in this hour.", style: muted),
+    )
+  }
+
+  jobs = listed.size.with_noun("job", "jobs")
+  ui.panel("{hour} · {jobs}, at most {app.plan.hour_peak(app.cursor)} at once", () => {
+    ui.canvas((edit frame) => {
+      minutes_per_column = if frame.columns >= 110 { 1 } else { 2 }
+      left = max(min(frame.columns - minutes_per_hour / minutes_per_column - 1, 60), 12)
+      timeline = Timeline { left, minutes_per_column, first_minute }
+      draw_heading(edit frame, app, timeline)
+      draw_jobs(edit frame, app, listed, timeline)
+    })
+  })
+}
+
+fn draw_heading(edit frame: Frame, app: App, timeline: Timeline) {
+  step = timeline.minutes_per_column
+  for minute in 0..minutes_per_hour by 10 {
+    frame.put(timeline.left + minute / step, 0, ":{minute.zero_pad(2)}", muted)
+  }
+
+  frame.put(timeline.left - 8, 1, "at once ", muted)
+  for minute in timeline.first_minute..timeline.first_minute + minutes_per_hour by step {
+    count = app.plan.peak_between(minute, minute + step)
+    frame.append(grid.count_text(count, 1), heat.style(count, app.opening_peak))
+  }
+}
+
+fn draw_jobs(edit frame: Frame, app: App, listed: [Size], timeline: Timeline) {
+  shown = listed.first_items(max(frame.rows - heading_rows, 0))
+  for row, index in shown {
+    draw_job(edit frame, app, index, heading_rows + row, timeline)
+  }
+
+  if shown.size < listed.size { frame.put(2, 0, "1–{shown.size} of {listed.size}", muted) }
+}
+
+fn draw_job(edit frame: Frame, app: App, index: Size, row: Int, timeline: Timeline) {
+  entry = app.schedule.entries[index]
+  job = app.plan.jobs[index]
+  has_room_for_runs = timeline.left >= run_columns + 14
+  name_end = if has_room_for_runs { timeline.left - run_columns } else { timeline.left }
+  frame.put(2, row, tui.truncate(entry.name, name_end - 3), Style {})
+  if has_room_for_runs {
+    starts = job.starts_of_runs_in(app.cursor)
+    repeats = if starts.size > 1 { " ×{starts.size}" } else { "" }
+    runs = "{moment_text(starts[0])} {entry.duration_text}{repeats}"
+    frame.put(name_end, row, tui.truncate(runs, run_columns - 1), muted)
+  }
+
+  frame.put(timeline.left, row, bar(job.profile(), timeline), Style { color: :cyan })
+}
+
+fn bar(profile: [Int], timeline: Timeline) -> Text {
+  minutes = profile[timeline.first_minute..timeline.first_minute + minutes_per_hour]
+  var text = ""
+  for column in minutes.chunks(timeline.minutes_per_column) {
+    text.add(block(column[0] > 0, column[column.size - 1] > 0))
+  }
+
+  text
+}
+
+table block(has_left: Bool, has_right: Bool) -> Str {
+  true  | true  => "█"
+  true  | false => "▌"
+  false | true  => "▐"
+  false | false => " "
+}
