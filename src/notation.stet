@@ -18,7 +18,15 @@ type Interval = Int where 1 <= it <= minutes_per_day
 
 // When a job starts: at `first` on each of its days, and then at each `interval` until `last`,
 // which may be after midnight. With no `last`, that goes on for 24 hours.
-pub type Timing { is_on_day: [Bool; 7], first: TimeOfDay, last: TimeOfDay?, interval: Interval }
+pub type Timing {
+  is_on_day: [Bool; 7],
+  first: TimeOfDay,
+  last: TimeOfDay?,
+  interval: Interval,
+  // The two words as they were written, so that a move can keep their style.
+  days_word: Text,
+  start_word: Text,
+}
 
 pub fn Timing.parse(days: [u8], start: [u8]) -> Timing {
   is_on_day = parse_days(days) else fail Problem.bad_days
@@ -26,7 +34,15 @@ pub fn Timing.parse(days: [u8], start: [u8]) -> Timing {
   (first_text, last_text) = window.cut('-')
   first = parse_time(first_text) else fail Problem.bad_start
 
-  var timing = Timing { is_on_day, first, last: none, interval: minutes_per_day }
+  var timing = Timing {
+    is_on_day,
+    first,
+    last: none,
+    interval: minutes_per_day,
+    days_word: days.utf8_lossy(),
+    start_word: start.utf8_lossy(),
+  }
+
   if last_text is some(text) {
     if interval_text is none { fail Problem.bad_start }
     timing.last = parse_time(text) else fail Problem.bad_start
@@ -56,6 +72,40 @@ pub fn Timing.starts(self) -> List<Minute> {
   }
 
   starts
+}
+
+// The DAYS word for this timing once it's `shift` later. It changes only if the first start has
+// crossed midnight. Each name is replaced where it stands, so columns stay lined up.
+pub fn Timing.days_after(self, shift: Minute) -> Text {
+  if @is_on_day.all(is_on => is_on) { return @days_word }
+
+  days_later = (@first + shift) / minutes_per_day
+  @days_word.split(',')
+    .map(range => range.split('-').map(name => later_day(name, days_later)).join("-"))
+    .join(",")
+}
+
+// The START word for this timing once it's `shift` later.
+pub fn Timing.start_after(self, shift: Minute) -> Text {
+  if shift % minutes_per_day == 0 { return @start_word }
+
+  var word = week.clock_text(wrap(@first + shift))
+  if @last is some(last) { word.add("-{week.clock_text(wrap(last + shift))}") }
+  if @start_word.find('/') is some(slash) { word.add(@start_word[slash..]) }
+  word
+}
+
+// Returns the name of a later day, with capitals where `name` has them.
+fn later_day(name: Str, days_later: Int) -> Text {
+  day = parse_day(name) else panic("the name was read before")
+  var later = ""
+  for at, letter in day_names[(day + days_later) % days_per_week].bytes {
+    later.push_char(
+      Char(if name[at] is 'A'..='Z' { letter.upper_ascii() } else { letter.lower_ascii() })
+    )
+  }
+
+  later
 }
 
 // Rounding up to a whole minute doesn't change which runs overlap, since they all start on one.

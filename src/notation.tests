@@ -62,3 +62,49 @@ test "wrong durations are refused" {
   )
   expect parse_duration(word) is none
 }
+
+fn words_after(days: Str, start: Str, minutes: Int) -> Text {
+  timing = Timing.parse(days, start)
+  "{timing.days_after(wrap(minutes))} {timing.start_after(wrap(minutes))}"
+}
+
+test "a move within the day changes only the times" {
+  expect words_after("Mon-Fri", "2:00", 5) == "Mon-Fri 02:05"
+  expect words_after("daily", "00:10/90m", -5) == "daily 00:05/90m"
+  expect words_after("sat", "22:00-23:30/30m", 60) == "sat 23:00-00:30/30m"
+}
+
+test "a move across midnight takes the days with it" {
+  expect words_after("mon-fri", "00:00", -5) == "sun-thu 23:55"
+  expect words_after("Sat,SUN", "23:55", 5) == "Sun,MON 00:00"
+  expect words_after("tue", "2:00", 2 * 1440) == "thu 2:00"
+}
+
+test "days that cover the whole week are left as they're written" {
+  days = each("daily", "mon-sun")
+  expect words_after(days, "00:00", -5) == "{days} 23:55"
+}
+
+type Day = Int where 0 <= it < 7
+
+test "moved words give the same runs, all moved by the same amount" (
+  ranges: List<(Day, Day?)>,
+  first: TimeOfDay,
+  repeat: (Interval, TimeOfDay?)?,
+  shift: Minute,
+) {
+  names = ranges.map(((from, to)) => {
+    if to is some(last) { "{day_names[from]}-{day_names[last]}" } else { "{day_names[from]}" }
+  })
+
+  var start = week.clock_text(first)
+  if repeat is some((interval, until)) {
+    if until is some(last) { start.add("-{week.clock_text(last)}") }
+    start.add("/{interval}m")
+  }
+
+  timing = Timing.parse(if names.is_empty() { "daily" } else { names.join(",") }, start)
+  expected = timing.starts().map(minute => wrap(minute + shift))
+  expect starts_of(timing.days_after(shift), timing.start_after(shift)).sorted()
+    == expected.sorted()
+}
