@@ -1,7 +1,18 @@
 // The state of the interface, and what the user can do to it. It knows nothing about the screen.
 import ./plan { Plan }
 import ./schedule { Schedule }
-import ./week { Hour, hours_per_week, minutes_per_hour }
+import ./week { Hour, Minute, hours_per_week, minutes_per_hour, wrap }
+
+pub type Command =
+  | look(hours: Int)
+  | look_at_peak
+  | pick_next
+  | pick_previous
+  | nudge(minutes: Int)
+  | undo
+
+// What the program has to say about the last command.
+pub type Reply = nothing | note(Text) | warning(Text)
 
 pub type App {
   pub readonly file_name: Text,
@@ -10,6 +21,9 @@ pub type App {
   pub readonly plan: Plan,
   pub readonly opening_peak: Int,
   pub readonly cursor: Hour,
+  // A job stays picked when it leaves the cursor's cell, so that it can be nudged further.
+  pub readonly picked: Size? = none,
+  pub readonly reply: Reply = :nothing,
 }
 
 // The cursor starts on the worst pileup.
@@ -25,7 +39,57 @@ pub fn App.new(file_name: Str, contents: [u8]) -> App {
   }
 }
 
-// The cursor goes round the week, as the jobs do.
-pub fn App.move_cursor(edit self, hours: Int) {
-  @cursor = (@cursor + hours).floor_mod(hours_per_week)
+pub fn App.perform(edit self, command: Command) {
+  @reply = :nothing
+  match command {
+    :look(hours) => @cursor = (@cursor + hours).floor_mod(hours_per_week)
+    :look_at_peak => @look_at_next_peak()
+    :pick_next => @pick(@plan.jobs_in(@cursor))
+    :pick_previous => @pick(@plan.jobs_in(@cursor).reversed())
+    :nudge(minutes) => @nudge(minutes)
+    :undo => @undo()
+  }
+}
+
+// The job's days and start as a save would write them, if it were `later_by` later than it is now.
+pub fn App.timing_text(self, index: Size, later_by: Minute = 0) -> Text {
+  timing = @schedule.entries[index].timing
+  shift = wrap(@plan.jobs[index].shift + later_by)
+  "{timing.days_after(shift)} {timing.start_after(shift)}"
+}
+
+fn App.look_at_next_peak(edit self) {
+  peak = @plan.peak()
+  loop {
+    @cursor = (@cursor + 1) % hours_per_week
+    if @plan.hour_peak(@cursor) == peak { return }
+  }
+}
+
+// Picks the job that follows the picked one in this list, or else its first.
+fn App.pick(edit self, listed: [Size]) {
+  if listed.is_empty() {
+    @reply = :warning("Nothing runs in this hour. Move to a busier cell to pick a job.")
+    return
+  }
+
+  position = listed.find_where(index => @picked == index)
+  @picked = listed[if position is some(at) { (at + 1) % listed.size } else { 0 }]
+}
+
+fn App.nudge(edit self, minutes: Int) {
+  index = @picked else return @ask_for_a_pick()
+  @plan.move(index, wrap(minutes))
+}
+
+fn App.ask_for_a_pick(edit self) { @reply = :warning("Pick a job first, with Tab.") }
+
+fn App.undo(edit self) {
+  index = @plan.undo() else {
+    @reply = :warning("There's nothing to undo.")
+    return
+  }
+
+  @picked = index
+  @reply = :note("Undone: {@schedule.entries[index].name} is back at {@timing_text(index)}.")
 }

@@ -54,13 +54,19 @@ fn draw_heading(edit frame: Frame, app: App, timeline: Timeline) {
   }
 }
 
+// If they don't all fit, this shows the page that has the picked job.
 fn draw_jobs(edit frame: Frame, app: App, listed: [Size], timeline: Timeline) {
-  shown = listed.first_items(max(frame.rows - heading_rows, 0))
+  page_size = max(frame.rows - heading_rows, 1)
+  position = listed.find_where(index => app.picked == index) else 0
+  first = position / page_size * page_size
+  shown = listed[first..].first_items(page_size)
   for row, index in shown {
     draw_job(edit frame, app, index, heading_rows + row, timeline)
   }
 
-  if shown.size < listed.size { frame.put(2, 0, "1–{shown.size} of {listed.size}", muted) }
+  if shown.size < listed.size {
+    frame.put(2, 0, "{first + 1}–{first + shown.size} of {listed.size}, Tab for more", muted)
+  }
 }
 
 fn draw_job(edit frame: Frame, app: App, index: Size, row: Int, timeline: Timeline) {
@@ -68,7 +74,13 @@ fn draw_job(edit frame: Frame, app: App, index: Size, row: Int, timeline: Timeli
   job = app.plan.jobs[index]
   has_room_for_runs = timeline.left >= run_columns + 14
   name_end = if has_room_for_runs { timeline.left - run_columns } else { timeline.left }
-  frame.put(2, row, tui.truncate(entry.name, name_end - 3), Style {})
+  is_picked = app.picked == index
+  if is_picked { frame.put(0, row, "•", Style { bold: true }) }
+  frame.put(2, row, tui.truncate(entry.name, name_end - 3), Style {
+    bold: is_picked,
+    reverse: is_picked,
+  })
+
   if has_room_for_runs {
     starts = job.starts_of_runs_in(app.cursor)
     repeats = if starts.size > 1 { " ×{starts.size}" } else { "" }
@@ -76,7 +88,8 @@ fn draw_job(edit frame: Frame, app: App, index: Size, row: Int, timeline: Timeli
     frame.put(name_end, row, tui.truncate(runs, run_columns - 1), muted)
   }
 
-  frame.put(timeline.left, row, bar(job.profile(), timeline), Style { color: :cyan })
+  style = Style { color: if is_picked { :usual } else { :cyan } }
+  frame.put(timeline.left, row, bar(job.profile(), timeline), style)
 }
 
 fn bar(profile: [Int], timeline: Timeline) -> Text {

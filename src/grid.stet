@@ -49,11 +49,14 @@ fn draw_cell(edit frame: Frame, app: App, hour: Hour, top: Int, rows: Size) {
   width = cell_width(frame, hour % hours_per_day)
   count = app.plan.hour_peak(hour)
 
-  // The number and the brackets keep the grid usable with no colors.
+  // The number, the brackets and the dot keep the grid usable with no colors.
   var label = count_text(count, width), style = heat.style(count, app.opening_peak)
   if hour == app.cursor {
     style.bold = true
     if label.char_count() + 2 <= width { label = "[{label}]" } else { style.reverse = true }
+  } else if app.picked is some(index) and app.plan.jobs[index].runs_in(hour) {
+    style.bold = true
+    if label.char_count() + 2 <= width { label = " {label}•" } else { style.underline = true }
   }
 
   for row in 0..rows {

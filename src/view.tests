@@ -95,3 +95,55 @@ test "Monday's list has a run that began on Sunday" {
 test "a list that doesn't fit says so" {
   expect screen_after("", "mon 02:00 5m job\n".repeat(30)).contains(" of 30")
 }
+
+test "Tab and Shift-Tab go round the cell's jobs" {
+  expect screen_after("\t").contains("• backup  daily 02:00 for 30m")
+  expect screen_after(each("\t\t", "jj", "jjjk")).contains("• export  mon-fri 02:20 for 20m")
+  expect screen_after("\x1b[Z").contains("• report  tue 02:50")
+  expect screen_after("jjjjj").contains("• backup  daily")
+  expect screen_after(left + "\t").contains("Move to a busier cell")
+}
+
+test "the picked job's other cells are marked" {
+  screen = screen_after("jj")
+  expect screen.contains("Fri  ·  ·  2• · ") and screen.contains("Sat  ·  ·  1  · ")
+}
+
+test "picking turns the pages of a long list" {
+  var contents = ""
+  for number in 1..=30 { contents.add("mon 02:00 5m job{number}\n") }
+  screen = screen_after("k", contents)
+  expect screen.contains("–30 of 30") and line_with(screen, "job30").contains("██▌")
+}
+
+test "each key nudges by its own step" {
+  (key, expected) = each(
+    ("[", "01:59 for 30m (1m earlier)"),
+    ("]", "02:01 for 30m (1m later)"),
+    (",", "01:55 for 30m (5m earlier)"),
+    (".", "02:05 for 30m (5m later)"),
+    ("<", "01:00 for 30m (1h earlier)"),
+    (">", "03:00 for 30m (1h later)"),
+  )
+  expect screen_after("j{key}").contains("daily {expected}")
+}
+
+test "a nudge changes the cells of all the job's runs at once" {
+  screen = screen_after("j<")
+  expect screen.contains("Tue  ·  1•[2]") and screen.contains("Sun  ·  1• · ")
+  expect screen.contains("Opened at peak 3") and screen.contains("Peak 2 at Tue 02:25")
+  expect background_of(frame_after("j<"), "[2]") == :numbered(71)
+}
+
+test "undo takes back moves in order, whichever job is picked" {
+  expect screen_after("j.j>u").contains("Undone: export is back at mon-fri 02:20.")
+  expect screen_after("j.j>uu{left}{right}") == screen_after("j")
+  expect screen_after("j.uu").contains("There's nothing to undo.")
+}
+
+test "a nudge needs a picked job" { expect screen_after(".").contains("Pick a job first") }
+
+test "p goes to the next cell that's at the peak" {
+  expect screen_after("p", "tue,sat 05:00 5m a").contains("Sat 05:00–06:00")
+  expect screen_after("pp", "tue,sat 05:00 5m a").contains("Tue 05:00–06:00")
+}

@@ -34,3 +34,23 @@ pub fn moment_text(minute: Minute) -> Text {
 }
 
 expect moment_text(0) == "Mon 00:00" and moment_text(10079) == "Sun 23:59"
+
+// Describes a shift by the shorter way round the week, such as "1h5m earlier".
+pub fn shift_text(shift: Minute) -> Text {
+  is_later = shift <= minutes_per_week / 2
+  minutes = if is_later { shift } else { minutes_per_week - shift }
+  "{minutes_text(minutes)} {if is_later { "later" } else { "earlier" }}"
+}
+
+// Such as "1d2h5m".
+pub fn minutes_text(minutes: Int) -> Text {
+  var text = ""
+  if minutes >= minutes_per_day { text.add("{minutes / minutes_per_day}d") }
+  hours = minutes % minutes_per_day / minutes_per_hour
+  if hours > 0 { text.add("{hours}h") }
+  if minutes % minutes_per_hour > 0 or minutes == 0 { text.add("{minutes % minutes_per_hour}m") }
+  text
+}
+
+expect shift_text(5) == "5m later" and shift_text(wrap(-65)) == "1h5m earlier"
+expect minutes_text(0) == "0m" and minutes_text(60) == "1h" and minutes_text(1441) == "1d1m"
