@@ -1,4 +1,5 @@
 // The state of the interface, and what the user can do to it. It knows nothing about the screen.
+import ./advice { Suggestion }
 import ./plan { Plan }
 import ./schedule { Schedule }
 import ./week { Hour, Minute, hours_per_week, minutes_per_hour, wrap }
@@ -10,9 +11,12 @@ pub type Command =
   | pick_previous
   | nudge(minutes: Int)
   | undo
+  | suggest
+  | accept
 
-// What the program has to say about the last command.
-pub type Reply = nothing | note(Text) | warning(Text)
+// What the program has to say about the last command. An offer lasts only until the next command,
+// so it can't be accepted after the week has changed.
+pub type Reply = nothing | note(Text) | warning(Text) | offer(index: Size, Suggestion)
 
 pub type App {
   pub readonly file_name: Text,
@@ -40,7 +44,7 @@ pub fn App.new(file_name: Str, contents: [u8]) -> App {
 }
 
 pub fn App.perform(edit self, command: Command) {
-  @reply = :nothing
+  last_reply = replace(edit @reply, :nothing)
   match command {
     :look(hours) => @cursor = (@cursor + hours).floor_mod(hours_per_week)
     :look_at_peak => @look_at_next_peak()
@@ -48,6 +52,8 @@ pub fn App.perform(edit self, command: Command) {
     :pick_previous => @pick(@plan.jobs_in(@cursor).reversed())
     :nudge(minutes) => @nudge(minutes)
     :undo => @undo()
+    :suggest => @suggest()
+    :accept => if last_reply is :offer(index, suggestion) { @plan.move(index, suggestion.later_by) }
   }
 }
 
@@ -80,6 +86,15 @@ fn App.pick(edit self, listed: [Size]) {
 fn App.nudge(edit self, minutes: Int) {
   index = @picked else return @ask_for_a_pick()
   @plan.move(index, wrap(minutes))
+}
+
+fn App.suggest(edit self) {
+  index = @picked else return @ask_for_a_pick()
+  @reply = if advice.suggest(@plan, index) is some(suggestion) {
+    :offer(index, suggestion)
+  } else {
+    :note("No other start time helps {@schedule.entries[index].name}.")
+  }
 }
 
 fn App.ask_for_a_pick(edit self) { @reply = :warning("Pick a job first, with Tab.") }

@@ -1,30 +1,33 @@
 // How the screen is laid out, and what each key does.
 import extra/term_ui as ui
 import extra/tui { Style }
+import ./advice { Suggestion }
 import ./app { App, Command }
 import ./cell
 import ./grid
 import ./heat
-import ./week { days_per_week, hours_per_day, moment_text }
+import ./week { days_per_week, hours_per_day, minutes_text, moment_text }
 
 const muted = Style { dim: true }
 
 // This runs again after every key, so change the state only inside a handler.
 pub fn show(edit app: App) {
-  header(app)
+  // This measures the whole screen, so that a long reply doesn't resize the grid.
   ui.with_size((_, rows) => {
-    // The grid gets about half of the rows.
+    header(app)
+
+    // The grid gets up to half of the rows.
     rows_per_day = max(rows / 2 / days_per_week, 1)
     ui.canvas(height: :fixed(grid.height(rows_per_day)), (edit frame) => {
       grid.draw(edit frame, app, rows_per_day)
     })
 
     cell.show(app)
+    picked_line(app)
+    reply_line(app)
+    ui.label("←↑↓→ look  Tab pick  , . nudge  b better time  u undo  q quit", style: muted)
   })
 
-  picked_line(app)
-  reply_line(app)
-  ui.label("←↑↓→ look  Tab pick  , . nudge  u undo  q quit", style: muted)
   handle_keys(edit app)
 }
 
@@ -45,6 +48,8 @@ table command_for(key: tui.Key, mods: tui.Mods) -> Command? {
   :char('<') | :plain => :nudge(-60)
   :char('>') | :plain => :nudge(60)
   :char('u') | :plain => :undo
+  :char('b') | :plain => :suggest
+  :enter     | :plain => :accept
   _          | _      => none
 }
 
@@ -89,5 +94,32 @@ fn reply_line(app: App) {
     :nothing => ui.label("")
     :note(text) => ui.text(text)
     :warning(text) => ui.text(text, style: Style { color: :yellow, bold: true })
+    :offer(index, suggestion) => {
+      timing = app.timing_text(index, suggestion.later_by)
+      style = Style { color: :green, bold: true }
+      ui.label(
+        "Better: {timing} ({week.shift_text(suggestion.later_by)}). Enter moves it there.",
+        style: style,
+      )
+      ui.label(benefit_text(suggestion, app.plan.peak()), style: Style { color: :green })
+    }
   }
+}
+
+// Names the most important thing that the move would improve.
+fn benefit_text(suggestion: Suggestion, peak: Int) -> Text {
+  if suggestion.peak < peak {
+    return "The week's peak falls from {peak} to {suggestion.peak}."
+  }
+
+  Suggestion { before, after, .. } = suggestion
+  gain = if after.worst < before.worst {
+    "worst pileup falls from {before.worst} to {after.worst}"
+  } else if after.minutes_at_worst < before.minutes_at_worst {
+    "time at {after.worst} at once falls from {minutes_text(before.minutes_at_worst)} to {minutes_text(after.minutes_at_worst)}"
+  } else {
+    "overlap with others falls from {minutes_text(before.overlap)} to {minutes_text(after.overlap)}"
+  }
+
+  "The peak stays {peak}, but this job's {gain}."
 }
