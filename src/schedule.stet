@@ -1,9 +1,18 @@
 // A schedule file: its lines exactly as they were read, and the jobs that they describe.
 import ./job { Job, RunLength }
 import ./notation { Problem, Timing }
+import ./week { Minute }
 
 // A line that describes a job. `line` counts from 0.
-pub data Entry { line: Size, name: Text, timing: Timing, length: RunLength, duration_text: Text }
+pub data Entry {
+  line: Size,
+  name: Text,
+  timing: Timing,
+  length: RunLength,
+  duration_text: Text,
+  days_at: Span,
+  start_at: Span,
+}
 
 pub data Unreadable { line: Size, problem: Problem }
 
@@ -15,7 +24,9 @@ pub type Schedule {
 }
 
 pub fn Schedule.parse(contents: [u8]) -> Schedule {
-  lines = contents.split_inclusive('\n').map(text => copy text)
+  claim result.lines.join("") == contents
+
+  lines = split_lines(contents)
   var entries = List<Entry>(), unreadable = List<Unreadable>()
   for line, text in lines {
     words = find_words(text)
@@ -37,6 +48,60 @@ pub fn Schedule.jobs(self) -> List<Job> {
   @entries.map(entry => Job { starts: Frozen.of(entry.timing.starts()), length: entry.length })
 }
 
+// Returns the file's lines with each entry's times moved by its shift.
+pub fn Schedule.revised_lines(self, shifts: [Minute]) -> List<List<u8>> {
+  require shifts.size == @entries.size
+  claim result.size == @lines.size
+
+  // Only the line of a job that has moved can change.
+  claim every line, text in @lines {
+    result[line] == text
+      or any index, entry in @entries { entry.line == line and shifts[index] != 0 }
+  }
+
+  var lines = copy @lines
+  for index, entry in @entries {
+    if shifts[index] != 0 {
+      lines[entry.line] = entry.revise(@lines[entry.line], shifts[index])
+    }
+  }
+
+  lines
+}
+
+// Returns the whole file, as `revised_lines` has it.
+pub fn Schedule.revised(self, shifts: [Minute]) -> List<u8> {
+  require shifts.size == @entries.size
+
+  @revised_lines(shifts).join("")
+}
+
+fn Entry.revise(self, text: [u8], shift: Minute) -> List<u8> {
+  concat([
+    text[..@days_at.start],
+    @timing.days_after(shift),
+    text[@days_at.end..@start_at.start],
+    @timing.start_after(shift),
+    text[@start_at.end..],
+  ])
+}
+
+// Each line keeps its line ending. This is `split_inclusive`, with a claim that nothing is lost.
+fn split_lines(contents: [u8]) -> List<List<u8>> {
+  claim result.join("") == contents
+
+  var lines = List<List<u8>>(), start = 0
+  while start < contents.size {
+    invariant 0 <= start <= contents.size and lines.join("") == contents[..start]
+
+    end = if contents[start..].find('\n') is some(at) { start + at + 1 } else { contents.size }
+    lines.push(contents[start..end])
+    start = end
+  }
+
+  lines
+}
+
 fn parse_entry(line: Size, text: [u8], words: [Span]) -> Entry {
   [days, start, duration, name, ..] = words else fail Problem.too_few_words
   Entry {
@@ -45,11 +110,13 @@ fn parse_entry(line: Size, text: [u8], words: [Span]) -> Entry {
     timing: Timing.parse(days.of(text), start.of(text)),
     length: notation.parse_duration(duration.of(text)) else fail Problem.bad_duration,
     duration_text: duration.of(text).utf8_lossy(),
+    days_at: days,
+    start_at: start,
   }
 }
 
 // Where a word is in its line.
-type Span { start: Size, end: Size }
+pub type Span { start: Size, end: Size }
 
 fn Span.of(self, text: [u8]) -> [u8] { text[@start..@end] }
 

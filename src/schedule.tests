@@ -1,3 +1,5 @@
+import ./fixtures { plain_load }
+
 fn names(contents: [u8]) -> List<Text> { Schedule.parse(contents).entries.map(entry => entry.name) }
 
 test "a line gives a job its runs and its name" {
@@ -27,4 +29,53 @@ test "an unreadable line is noted, and the rest are still read" {
     Unreadable { line: 1, problem: :bad_days },
     Unreadable { line: 2, problem: :bad_duration },
   ]
+}
+
+test "a move changes its job's times, and nothing else in the file" {
+  schedule =
+    Schedule.parse("\u{feff} Mon-Fri \t00:00  45m a # was 00:00\r\n00:00 what\n\ndaily 2:00 5m b")
+  expect schedule.revised([10075, 0])
+    == "\u{feff} Sun-Thu \t23:55  45m a # was 00:00\r\n00:00 what\n\ndaily 2:00 5m b".bytes
+  expect schedule.revised([0, 60]).ends_with("\n\ndaily 03:00 5m b")
+}
+
+test "of two lines that are the same, only the moved one changes" {
+  expect Schedule.parse("mon 02:00 5m a\n".repeat(2)).revised([0, 1])
+    == "mon 02:00 5m a\nmon 02:01 5m a\n".bytes
+}
+
+const job_lines: [Str; 4] = [
+  "daily 00:00/6h 20m a",
+  "fri-sun\t23:30 2h b # c",
+  " Mon,Wed 22:00-1:00/45m 90s d\r",
+  "sun 9:05 7d e",
+]
+
+type Piece = job(u8, shift: Minute) | comment(List<u8>) | junk(List<u8>)
+
+test "a revised file has the moved runs, and every other line as it was" (pieces: List<Piece>) {
+  lines = pieces.map(piece => match piece {
+    :job(which, _) => copy job_lines[which % 4].bytes
+    :comment(text) => concat(["#", text.replace("\n", "")])
+    :junk(text) => concat(["?", text.replace("\n", "")])
+  })
+
+  shifts = pieces.filter_map(piece => if piece is :job(_, shift) { shift } else { none })
+  schedule = Schedule.parse(lines.join("\n"))
+  revised = schedule.revised(shifts)
+
+  for line, piece in pieces {
+    if piece is not :job(_, _) { expect revised.split('\n').get(line) == lines[line][..] }
+  }
+
+  reread = Schedule.parse(revised).jobs()
+  expect reread.size == shifts.size
+  for index, each in schedule.jobs() {
+    expect plain_load([reread[index]]) == plain_load([Job { ..each, shift: shifts[index] }])
+  }
+}
+
+test "any file is written back as it was, if nothing has moved" (contents: List<u8>) {
+  schedule = Schedule.parse(contents)
+  expect schedule.revised(schedule.entries.map(_ => 0)) == contents
 }
