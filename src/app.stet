@@ -1,7 +1,9 @@
 // The state of the interface, and what the user can do to it. It knows nothing about the screen.
+import io
 import ./advice { Suggestion }
 import ./plan { Plan }
 import ./schedule { Schedule }
+import ./storage
 import ./week { Hour, Minute, hours_per_week, minutes_per_hour, wrap }
 
 pub type Command =
@@ -19,10 +21,12 @@ pub type Command =
 pub type Reply = nothing | note(Text) | warning(Text) | offer(index: Size, Suggestion)
 
 pub type App {
-  pub readonly file_name: Text,
+  pub readonly path: Path,
   pub readonly schedule: Frozen<Schedule>,
   // Its jobs are in the order of the schedule's entries.
   pub readonly plan: Plan,
+  // Each job's shift when the file was last saved. The schedule itself stays as it was opened.
+  saved_shifts: List<Minute>,
   pub readonly opening_peak: Int,
   pub readonly cursor: Hour,
   // A job stays picked when it leaves the cursor's cell, so that it can be nudged further.
@@ -31,12 +35,13 @@ pub type App {
 }
 
 // The cursor starts on the worst pileup.
-pub fn App.new(file_name: Str, contents: [u8]) -> App {
+pub fn App.new(take path: Path, contents: [u8]) -> App {
   schedule = Schedule.parse(contents)
   plan = Plan.new(schedule.jobs())
   App {
-    file_name,
+    path,
     schedule: Frozen.of(schedule),
+    saved_shifts: plan.shifts(),
     opening_peak: plan.peak(),
     cursor: plan.peak_minute() / minutes_per_hour,
     plan,
@@ -55,6 +60,37 @@ pub fn App.perform(edit self, command: Command) {
     :suggest => @suggest()
     :accept => if last_reply is :offer(index, suggestion) { @plan.move(index, suggestion.later_by) }
   }
+}
+
+// How many jobs aren't where the file has them.
+pub fn App.unsaved_count(self) -> Size {
+  var count = 0
+  for index, shift in @plan.shifts() {
+    if shift != @saved_shifts[index] { count += 1 }
+  }
+
+  count
+}
+
+pub fn App.save(edit self) {
+  count = @unsaved_count()
+  if count == 0 {
+    @reply = :note("There's nothing to save.")
+    return
+  }
+
+  shifts = @plan.shifts()
+  storage.save(@path, @schedule.revised(@saved_shifts), @schedule.revised(shifts)) catch e {
+    @reply = :warning(match e {
+      storage.ChangedByOthers(_) => "Not saved: something else has changed the file."
+      io.Error(error) => "Not saved: {error.unquoted()}"
+    })
+
+    return
+  }
+
+  @saved_shifts = shifts
+  @reply = :note("Saved the new times of {count.with_noun("job", "jobs")}.")
 }
 
 // The job's days and start as a save would write them, if it were `later_by` later than it is now.

@@ -1,6 +1,6 @@
 // heatgrid FILE
 //
-// Shows the recurring jobs in FILE on the terminal until the user quits.
+// Shows the recurring jobs in FILE on the terminal, and saves their new times there when asked.
 import cli
 import io
 import screen_io { ScreenIo }
@@ -37,7 +37,7 @@ fn run_on_screen(edit app: App) -> ui.Ending {
 fn main() -> u8 {
   options = cli.read<Options>("heatgrid") catch e { return cli.report(e) }
   contents = io.read(options.file.path()) catch e { return io.report(1, "heatgrid: {e}") }
-  var app = App.new(options.file.text(), contents)
+  var app = App.new(options.file.path(), contents)
   ending = run_on_screen(edit app) catch e {
     return io.report(1, "heatgrid: can't use the terminal: {e}")
   }

@@ -1,6 +1,7 @@
 // These tests run the real main on a fake terminal. Time is simulated, so waiting takes no time.
 import sockets { FakeSignals }
 import system { FakeDisk, FakeEnv, FakeLog, FakeStdin, FakeStdout }
+import tasks
 import unix { FakeTerminal }
 
 const nightly = "# Nightly\ndaily 02:00 30m backup\ndaily 02:00 10m logs\n"
@@ -49,4 +50,16 @@ test "it says so if the file is missing" {
   run_as_written()
   _ = Fs.files.swap_remove("jobs")
   expect main() == 1 and Log.lines.any(line => line.contains("no such file"))
+}
+
+test "an edit that was made while the grid was open is kept" {
+  run_as_written()
+  Stdin.after(2s, "j.s")
+  Stdin.after(3s, "\x03")
+  _ = tasks.all(main, () => {
+    _ = tasks.sleep(1s)
+    Fs.files["jobs"] = copy "# theirs".bytes
+  })
+
+  expect Stdout.out.contains("something else has changed") and Fs.files["jobs"] == "# theirs"
 }

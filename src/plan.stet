@@ -33,6 +33,8 @@ pub fn Plan.new(take jobs: List<Job>) -> Plan {
   Plan { jobs, load }
 }
 
+pub fn Plan.shifts(self) -> List<Minute> { @jobs.map(each => each.shift) }
+
 // The most runs that are going at the same moment, in the whole week.
 pub fn Plan.peak(self) -> Int {
   claim every minute in 0..minutes_per_week { load_at(@jobs, minute) <= result }

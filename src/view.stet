@@ -25,7 +25,7 @@ pub fn show(edit app: App) {
     cell.show(app)
     picked_line(app)
     reply_line(app)
-    ui.label("←↑↓→ look  Tab pick  , . nudge  b better time  u undo  q quit", style: muted)
+    ui.label("←↑↓→ look  Tab pick  , . nudge  b better time  u undo  s save  q quit", style: muted)
   })
 
   handle_keys(edit app)
@@ -54,6 +54,7 @@ table command_for(key: tui.Key, mods: tui.Mods) -> Command? {
 }
 
 fn handle_keys(edit app: App) {
+  if ui.is_pressed(:char('s')) { app.save() }
   if ui.is_pressed(:char('q')) { ui.quit() }
   ui.on_event(event => {
     :key(key, mods) = event else return false
@@ -65,8 +66,13 @@ fn handle_keys(edit app: App) {
 
 fn header(app: App) {
   peak = app.plan.peak()
+  unsaved = app.unsaved_count()
   ui.row(gap: 2, () => {
-    ui.label(app.file_name, style: Style { bold: true }, width: :fill)
+    ui.label(app.path.display(), style: Style { bold: true }, width: :fill)
+    if unsaved > 0 {
+      ui.label("{unsaved} unsaved", style: Style { color: :yellow })
+    }
+
     ui.label(app.plan.jobs.size.with_noun("job", "jobs"))
     if peak != app.opening_peak { ui.label("Opened at peak {app.opening_peak}") }
     if peak > 0 {

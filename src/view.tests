@@ -1,5 +1,8 @@
 // A Session runs the view with no terminal.
+import system { FakeDisk }
 import extra/tui { Frame }
+
+with Fs, Disk, FileInfo, FileControl = FakeDisk.new()
 
 const up = "\x1b[A"
 const down = "\x1b[B"
@@ -15,6 +18,7 @@ const night = """
   """
 
 fn frame_after(keys: Str, contents: Str = night, size: (Int, Int) = (80, 24)) -> Frame {
+  Fs.files["jobs"] = copy contents.bytes
   var app = App.new("jobs", contents), session = ui.Session.new(size)
   session.send_keys(keys)
   session.render((edit provider) => with ui.View = edit provider { show(edit app) })
@@ -183,4 +187,55 @@ test "an offer that leaves the peak alone says what it does improve" {
   larger = "tue 00:07 1m elsewhere\n".repeat(5)
   expect screen_after("{up}jb", larger + contents)
     .contains("The peak stays 5, but this job's {gain}")
+}
+
+test "nothing is written until s is pressed" {
+  expect screen_after("j.j.").contains("2 unsaved") and Fs.files["jobs"] == night
+  expect screen_after("j.,s").contains("There's nothing to save.")
+}
+
+test "s saves the times that moved" {
+  screen = screen_after("j.j<<<s")
+  expect screen.contains("Saved the new times of 2 jobs.") and not screen.contains("unsaved")
+  expect Fs.files["jobs"]
+    == night.replace("02:00", "02:05").replace("mon-fri  02:20", "sun-thu  23:20")
+}
+
+test "a saved move can be undone, and saved again" {
+  expect screen_after("j.su").contains("1 unsaved")
+  expect screen_after("j.s.suus").contains("Saved") and Fs.files["jobs"] == night
+}
+
+test "a save that fails says why, and keeps the moves" {
+  Fs.free_bytes = 0
+  screen = screen_after("j.s")
+  expect screen.contains("Not saved: ") and screen.contains("1 unsaved")
+  expect Fs.files["jobs"] == night
+}
+
+const session_keys: [Str; 14] = [
+  up,
+  down,
+  left,
+  right,
+  "p",
+  "j",
+  "k",
+  ",",
+  "]",
+  "<",
+  "u",
+  "b",
+  "\r",
+  "s",
+]
+
+test "after any keys, the saved file opens as the week that was on the screen" (choices: List<u8>) {
+  Fs.files["jobs"] = copy night.bytes
+  var app = App.new("jobs", night), session = ui.Session.new((80, 24))
+  session.send_keys("j<<")
+  for choice in choices { session.send_keys(session_keys[choice % session_keys.size]) }
+  session.send_keys("s")
+  _ = session.render((edit provider) => with ui.View = edit provider { show(edit app) })
+  expect App.new("jobs", Fs.files["jobs"]).plan.load == app.plan.load
 }
