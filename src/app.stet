@@ -20,6 +20,8 @@ pub type Command =
 // so it can't be accepted after the week has changed.
 pub type Reply = nothing | note(Text) | warning(Text) | offer(index: Size, Suggestion)
 
+pub type Dialog = | quit
+
 pub type App {
   pub readonly path: Path,
   pub readonly schedule: Frozen<Schedule>,
@@ -32,6 +34,7 @@ pub type App {
   // A job stays picked when it leaves the cursor's cell, so that it can be nudged further.
   pub readonly picked: Size? = none,
   pub readonly reply: Reply = :nothing,
+  pub dialog: Dialog? = none,
 }
 
 // The cursor starts on the worst pileup.
@@ -62,18 +65,18 @@ pub fn App.perform(edit self, command: Command) {
   }
 }
 
-// How many jobs aren't where the file has them.
-pub fn App.unsaved_count(self) -> Size {
-  var count = 0
-  for index, shift in @plan.shifts() {
-    if shift != @saved_shifts[index] { count += 1 }
+// The jobs that aren't where the file has them.
+pub fn App.unsaved(self) -> List<Size> {
+  var indexes = List<Size>()
+  for index, each in @plan.jobs {
+    if each.shift != @saved_shifts[index] { indexes.push(index) }
   }
 
-  count
+  indexes
 }
 
 pub fn App.save(edit self) {
-  count = @unsaved_count()
+  count = @unsaved().size
   if count == 0 {
     @reply = :note("There's nothing to save.")
     return

@@ -4,6 +4,7 @@
 import cli
 import io
 import screen_io { ScreenIo }
+import system
 import terminal
 import extra/term_ui as ui
 import ./app { App }
@@ -34,6 +35,15 @@ fn run_on_screen(edit app: App) -> ui.Ending {
   ending
 }
 
+// The work isn't lost after a slip of the finger, a signal or a file that couldn't be saved.
+fn list_unsaved(app: App) {
+  for index in app.unsaved() {
+    entry = app.schedule.entries[index]
+    line = "line {entry.line + 1}: {app.timing_text(index)} {entry.duration_text} {entry.name}"
+    Log.line("heatgrid: not saved: {system.unquoted_line(line)}")
+  }
+}
+
 fn main() -> u8 {
   options = cli.read<Options>("heatgrid") catch e { return cli.report(e) }
   contents = io.read(options.file.path()) catch e { return io.report(1, "heatgrid: {e}") }
@@ -42,6 +52,7 @@ fn main() -> u8 {
     return io.report(1, "heatgrid: can't use the terminal: {e}")
   }
 
+  list_unsaved(app)
   match ending {
     :quit => 0
     :interrupted => 130  // as a shell reports Ctrl-C

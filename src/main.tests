@@ -63,3 +63,28 @@ test "an edit that was made while the grid was open is kept" {
 
   expect Stdout.out.contains("something else has changed") and Fs.files["jobs"] == "# theirs"
 }
+
+test "q asks about unsaved moves, and s then saves them" {
+  run_as_written()
+  Stdin.after(1s, "j.q")
+  Stdin.after(2s, "s")
+  expect main() == 0 and Stdout.out.contains("Save before you quit?")
+  expect Fs.files["jobs"] == "# Nightly\ndaily 02:05 30m backup\ndaily 02:00 10m logs\n"
+  expect Log.lines.is_empty()
+}
+
+test "moves that are abandoned leave the file alone, and are listed" {
+  run_as_written()
+  (keys, code) = each(("qd", 0), ("\x03", 130))
+  Stdin.after(1s, "j.{keys}")
+  expect main() == code and Fs.files["jobs"] == nightly
+  expect Log.lines == ["heatgrid: not saved: line 2: daily 02:05 30m backup"]
+}
+
+test "it doesn't quit if the save fails" {
+  run_as_written()
+  Fs.free_bytes = 0
+  Stdin.after(1s, "j.qs")
+  Stdin.after(2s, "\x03")
+  expect main() == 130 and Stdout.out.contains("Not saved")
+}

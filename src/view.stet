@@ -4,6 +4,7 @@ import extra/tui { Style }
 import ./advice { Suggestion }
 import ./app { App, Command }
 import ./cell
+import ./dialogs
 import ./grid
 import ./heat
 import ./week { days_per_week, hours_per_day, minutes_text, moment_text }
@@ -29,6 +30,7 @@ pub fn show(edit app: App) {
   })
 
   handle_keys(edit app)
+  dialogs.show(edit app)
 }
 
 table command_for(key: tui.Key, mods: tui.Mods) -> Command? {
@@ -55,7 +57,10 @@ table command_for(key: tui.Key, mods: tui.Mods) -> Command? {
 
 fn handle_keys(edit app: App) {
   if ui.is_pressed(:char('s')) { app.save() }
-  if ui.is_pressed(:char('q')) { ui.quit() }
+  if ui.is_pressed(:char('q')) {
+    if app.unsaved().is_empty() { ui.quit() } else { app.dialog = :quit }
+  }
+
   ui.on_event(event => {
     :key(key, mods) = event else return false
     command = command_for(key, mods) else return false
@@ -66,7 +71,7 @@ fn handle_keys(edit app: App) {
 
 fn header(app: App) {
   peak = app.plan.peak()
-  unsaved = app.unsaved_count()
+  unsaved = app.unsaved().size
   ui.row(gap: 2, () => {
     ui.label(app.path.display(), style: Style { bold: true }, width: :fill)
     if unsaved > 0 {

@@ -239,3 +239,7 @@ test "after any keys, the saved file opens as the week that was on the screen" (
   _ = session.render((edit provider) => with ui.View = edit provider { show(edit app) })
   expect App.new("jobs", Fs.files["jobs"]).plan.load == app.plan.load
 }
+
+test "the grid's keys do nothing while it asks about quitting, and Esc goes back" {
+  expect screen_after("j.q>\x1b") == screen_after("j.")
+}
