@@ -20,7 +20,7 @@ pub type Command =
 // so it can't be accepted after the week has changed.
 pub type Reply = nothing | note(Text) | warning(Text) | offer(index: Size, Suggestion)
 
-pub type Dialog = | quit
+pub type Dialog = help | unreadable_lines | quit
 
 pub type App {
   pub readonly path: Path,
@@ -43,11 +43,25 @@ pub fn App.new(take path: Path, contents: [u8]) -> App {
   plan = Plan.new(schedule.jobs())
   App {
     path,
+    reply: opening_reply(schedule),
     schedule: Frozen.of(schedule),
     saved_shifts: plan.shifts(),
     opening_peak: plan.peak(),
     cursor: plan.peak_minute() / minutes_per_hour,
     plan,
+  }
+}
+
+fn opening_reply(schedule: Schedule) -> Reply {
+  if not schedule.unreadable.is_empty() {
+    lines = schedule.unreadable.size.with_noun("line", "lines")
+    return :warning("The grid leaves out {lines} that can't be read. Press e to see why.")
+  }
+
+  if schedule.entries.is_empty() {
+    :note("This file has no jobs. Press ? to see how to write one.")
+  } else {
+    :nothing
   }
 }
 

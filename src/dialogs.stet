@@ -1,12 +1,73 @@
 // The boxes that open over the grid.
 import extra/term_ui as ui
+import extra/tui { Style }
 import ./app { App }
+import ./schedule { Unreadable }
 
 pub fn show(edit app: App) {
   dialog = app.dialog else return
   match dialog {
+    :help => help(edit app)
+    :unreadable_lines => unreadable_lines(edit app)
     :quit => confirm_quit(edit app)
   }
+}
+
+const help_text = """
+  ← → ↑ ↓      Look at another hour or day
+  p            Go to the next hour that's at the week's peak
+  Tab, j  k    Pick the next or previous job in this hour
+  [  ]         Nudge it 1 minute earlier or later
+  ,  .         Nudge it 5 minutes
+  <  >         Nudge it 1 hour
+  b            Ask for a better start time. Enter accepts it
+  u            Undo the last move
+  s            Save
+  e            List the lines that can't be read
+  q            Quit
+
+  A job is a line of DAYS START DURATION NAME:
+    mon-fri   02:00             45m     backup
+    daily     00:10/6h          90s     sync, every six hours
+    sat,sun   09:00-17:00/30m   5m      poll, from nine to five
+  """
+
+fn help(edit app: App) {
+  ui.dialog("help", "Help", width: :fixed(70), () => {
+    ui.text(help_text)
+    close_at_a_key(edit app, '?')
+  })
+}
+
+fn unreadable_lines(edit app: App) {
+  unreadable = copy app.schedule.unreadable
+  ui.dialog("unreadable", "Lines that can't be read", width: :percent(90), () => {
+    if unreadable.is_empty() {
+      ui.label("Every line was read.")
+    } else {
+      ui.scroll_list("lines", unreadable.size, height: :fixed(min(unreadable.size * 2, 12)), at => {
+        Unreadable { line, problem } = unreadable[at]
+        ui.label("{line + 1}: {app.schedule.lines[line].trim().utf8_lossy()}")
+        ui.label("  {problem.message}", style: Style { color: :yellow })
+      })
+
+      ui.label("Saving keeps these as they are.")
+    }
+
+    close_at_a_key(edit app, 'e')
+  })
+}
+
+// The key that opened a dialog closes it too.
+fn close_at_a_key(edit app: App, opening_key: Char) {
+  if ui.is_pressed(:escape, help: "close")
+      or ui.is_pressed(:char('q'))
+      or ui.is_pressed(:char(opening_key)) {
+    app.dialog = none
+  }
+
+  ui.label("")
+  ui.key_help()
 }
 
 fn confirm_quit(edit app: App) {

@@ -26,7 +26,10 @@ pub fn show(edit app: App) {
     cell.show(app)
     picked_line(app)
     reply_line(app)
-    ui.label("←↑↓→ look  Tab pick  , . nudge  b better time  u undo  s save  q quit", style: muted)
+    ui.label(
+      "←↑↓→ look  Tab pick  , . nudge  b better time  u undo  s save  ? help  q quit",
+      style: muted,
+    )
   })
 
   handle_keys(edit app)
@@ -56,6 +59,8 @@ table command_for(key: tui.Key, mods: tui.Mods) -> Command? {
 }
 
 fn handle_keys(edit app: App) {
+  if ui.is_pressed(:char('?')) { app.dialog = :help }
+  if ui.is_pressed(:char('e')) { app.dialog = :unreadable_lines }
   if ui.is_pressed(:char('s')) { app.save() }
   if ui.is_pressed(:char('q')) {
     if app.unsaved().is_empty() { ui.quit() } else { app.dialog = :quit }

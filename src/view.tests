@@ -68,6 +68,7 @@ test "any size of terminal can be drawn" {
   columns = each(0, 1, 5, 27, 40, 79)
   rows = each(0, 1, 3, 12, 24)
   screen = frame_after(right, size: (columns, rows)).text()
+  _ = frame_after(each("jb", "?", "e", "j.q"), night + "\njunk", (columns, rows))
   if columns >= 27 and rows >= 12 { expect screen.contains("Sun") }
 }
 
@@ -242,4 +243,21 @@ test "after any keys, the saved file opens as the week that was on the screen" (
 
 test "the grid's keys do nothing while it asks about quitting, and Esc goes back" {
   expect screen_after("j.q>\x1b") == screen_after("j.")
+}
+
+test "unreadable lines are announced, and e says what's wrong with each" {
+  contents = night + "\ndaily 25:00 5m late"
+  expect screen_after("", contents).contains("The grid leaves out 1 line that can't be read.")
+  screen = screen_after("e", contents)
+  expect screen.contains("6: daily 25:00 5m late") and screen.contains("expected a start such as")
+  expect screen_after("e").contains("Every line was read.")
+}
+
+test "a long list of unreadable lines scrolls" {
+  expect screen_after("e\x1b[F", "junk\n".repeat(50)).contains("50: junk")
+}
+
+test "? shows the keys, until it's closed" {
+  expect screen_after("?").contains("Nudge it 1 hour") and screen_after("?").contains("close")
+  expect screen_after(each("??", "?q", "?\x1b")) == screen_after("")
 }
