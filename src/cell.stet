@@ -65,7 +65,8 @@ fn draw_jobs(edit frame: Frame, app: App, listed: [Size], timeline: Timeline) {
   }
 
   if shown.size < listed.size {
-    frame.put(2, 0, "{first + 1}–{first + shown.size} of {listed.size}, Tab for more", muted)
+    page = "{first + 1}–{first + shown.size} of {listed.size}, Tab for more"
+    frame.put(2, 0, tui.truncate(page, timeline.left - 3), muted)
   }
 }
 
@@ -88,23 +89,26 @@ fn draw_job(edit frame: Frame, app: App, index: Size, row: Int, timeline: Timeli
     frame.put(name_end, row, tui.truncate(runs, run_columns - 1), muted)
   }
 
-  style = Style { color: if is_picked { :usual } else { :cyan } }
-  frame.put(timeline.left, row, bar(job.profile(), timeline), style)
+  frame.put(timeline.left, row, bar(job.profile(), timeline, is_picked), Style { color: :cyan })
 }
 
-fn bar(profile: [Int], timeline: Timeline) -> Text {
+fn bar(profile: [Int], timeline: Timeline, is_picked: Bool) -> Text {
   minutes = profile[timeline.first_minute..timeline.first_minute + minutes_per_hour]
   var text = ""
   for column in minutes.chunks(timeline.minutes_per_column) {
-    text.add(block(column[0] > 0, column[column.size - 1] > 0))
+    text.add(bar_piece(column[0] > 0, column[column.size - 1] > 0, is_picked))
   }
 
   text
 }
 
-table block(has_left: Bool, has_right: Bool) -> Str {
-  true  | true  => "█"
-  true  | false => "▌"
-  false | true  => "▐"
-  false | false => " "
+// Thin bars don't run together from one row to the next, and let the picked job's stand out.
+table bar_piece(has_left: Bool, has_right: Bool, is_picked: Bool) -> Str {
+  true  | true  | true  => "█"
+  true  | false | true  => "▌"
+  false | true  | true  => "▐"
+  true  | true  | false => "━"
+  true  | false | false => "╸"
+  false | true  | false => "╺"
+  false | false | _     => " "
 }

@@ -24,10 +24,13 @@ pub fn draw(edit frame: Frame, app: App, rows_per_day: Size) {
   draw_legend(edit frame, app.opening_peak, height(rows_per_day) - 1)
 }
 
-// The cells stretch to fill the width. The wider margin makes them all equal at 80 columns.
+// The cells stretch to fill the width, unless they're so narrow that uneven ones would make two
+// numbers look like one. The wider margin makes them all equal at 80 columns.
 fn left_edge(frame: Frame, hour_of_day: Int) -> Int {
   margin = if frame.columns >= 80 { 8 } else { 4 }
-  margin + hour_of_day * max(frame.columns - margin, hours_per_day) / hours_per_day
+  room = frame.columns - margin
+  if room < 3 * hours_per_day { return margin + hour_of_day * max(room / hours_per_day, 1) }
+  margin + hour_of_day * room / hours_per_day
 }
 
 fn cell_width(frame: Frame, hour_of_day: Int) -> Int {

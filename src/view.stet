@@ -14,8 +14,8 @@ const muted = Style { dim: true }
 // This runs again after every key, so change the state only inside a handler.
 pub fn show(edit app: App) {
   // This measures the whole screen, so that a long reply doesn't resize the grid.
-  ui.with_size((_, rows) => {
-    header(app)
+  ui.with_size((columns, rows) => {
+    header(app, is_wide: columns >= 70)
 
     // The grid gets up to half of the rows.
     rows_per_day = max(rows / 2 / days_per_week, 1)
@@ -74,7 +74,7 @@ fn handle_keys(edit app: App) {
   })
 }
 
-fn header(app: App) {
+fn header(app: App, is_wide: Bool) {
   peak = app.plan.peak()
   unsaved = app.unsaved().size
   ui.row(gap: 2, () => {
@@ -83,8 +83,8 @@ fn header(app: App) {
       ui.label("{unsaved} unsaved", style: Style { color: :yellow })
     }
 
-    ui.label(app.plan.jobs.size.with_noun("job", "jobs"))
-    if peak != app.opening_peak { ui.label("Opened at peak {app.opening_peak}") }
+    if is_wide { ui.label(app.plan.jobs.size.with_noun("job", "jobs")) }
+    if is_wide and peak != app.opening_peak { ui.label("Opened at peak {app.opening_peak}") }
     if peak > 0 {
       ui.label(
         " Peak {peak} at {moment_text(app.plan.peak_minute())} ",
@@ -113,11 +113,11 @@ fn reply_line(app: App) {
     :offer(index, suggestion) => {
       timing = app.timing_text(index, suggestion.later_by)
       style = Style { color: :green, bold: true }
-      ui.label(
+      ui.text(
         "Better: {timing} ({week.shift_text(suggestion.later_by)}). Enter moves it there.",
         style: style,
       )
-      ui.label(benefit_text(suggestion, app.plan.peak()), style: Style { color: :green })
+      ui.text(benefit_text(suggestion, app.plan.peak()), style: Style { color: :green })
     }
   }
 }

@@ -64,6 +64,12 @@ test "the week stretches to the edge of a large terminal" {
   expect colored.count(row => tui.row_width(row) == 150) >= 21
 }
 
+test "a narrow terminal has even cells, and still shows the peak" {
+  screen = frame_after("j.", size: (60, 24)).text()
+  expect screen.contains("Tue · · 3 1{" ·".repeat(20)}")
+  expect screen.contains("1 unsaved") and screen.contains("Peak 3 at Tue 02:25")
+}
+
 test "any size of terminal can be drawn" {
   columns = each(0, 1, 5, 27, 40, 79)
   rows = each(0, 1, 3, 12, 24)
@@ -80,8 +86,8 @@ test "the jobs behind the cell are listed on a timeline" {
   screen = screen_after("")
   expect screen.contains("Tue 02:00–03:00 · 4 jobs, at most 3 at once")
   expect screen.contains("at once 11111111112233322211·····11111")
-  expect line_with(screen, "backup").contains("Tue 02:00 30m        ███████████████   ")
-  expect line_with(screen, "vacuum").contains("Tue 02:25 10m                    ▐████▌  ")
+  expect line_with(screen, "backup").contains("Tue 02:00 30m        ━━━━━━━━━━━━━━━   ")
+  expect line_with(screen, "vacuum").contains("Tue 02:25 10m                    ╺━━━━╸  ")
 }
 
 test "the list follows the cursor" {
