@@ -1,6 +1,6 @@
 // Types into the built program, PROGRAM, on a terminal of its own, and checks what it draws.
 //
-// Keep this to starting, a key or two and quitting. Test whole screens with a ui.Session.
+// This is for a real terminal, a real file and a large schedule. Test screens with a ui.Session.
 import exec
 import io
 import net
@@ -11,12 +11,14 @@ import extra/tui
 // Plays the program's output on `screen`, which is a terminal emulator, until that shows `text`.
 fn wait_for(terminal: net.Conn, edit screen: tui.Pane, text: Str) {
   while not screen.frame(0).text().contains(text) {
-    output = tasks.limit_waits(10s, () => terminal.next()) catch _ { none }
+    output = tasks.limit_waits(60s, () => terminal.next()) catch _ { none }
     _ = screen.push(output else panic("it didn't show {text}, but {screen.frame(0).text()}"))
   }
 }
 
-fn main() {
+// Opens a file with these contents, types each step's keys and waits for its text, and then quits.
+// Returns what the file holds afterward.
+fn play(contents: Str, steps: [(Str, Str)]) -> Text {
   program = settings.program("PROGRAM") else panic("PROGRAM isn't set")
   options = exec.Start {
     input: :terminal,
@@ -26,16 +28,49 @@ fn main() {
     input_permit: exec.any_input(),
   }
 
-  io.save("jobs", "# Nightly\ndaily 02:00 30m backup\ndaily 02:00 10m logs\n")
+  io.save("jobs", contents)
   :started(child) = exec.start("{program} jobs", options) else panic("it didn't start")
   terminal = Exec.stream(child, :input) else panic("it has no terminal")
   var screen = tui.Pane.new(80, 24, 0)
-  wait_for(terminal, edit screen, "Mon  ·  · [2]")
-  terminal.add("\x1b[B".bytes)
-  wait_for(terminal, edit screen, "Tue  ·  · [2]")
+  wait_for(terminal, edit screen, "q quit")
+  for (keys, text) in steps {
+    terminal.add(keys.bytes)
+    wait_for(terminal, edit screen, text)
+  }
+
   terminal.add("q".bytes)
 
   // Read to the end, since it can't end while the terminal's buffer is full.
-  while tasks.limit_waits(10s, () => terminal.next()) is not none {}
+  while tasks.limit_waits(60s, () => terminal.next()) is not none {}
   if not exec.wait_for_end(child) is :exited(0) { panic("it didn't end cleanly") }
+  io.read_text("jobs")
+}
+
+fn flatten_a_pileup() {
+  nightly = "# Nightly\ndaily 02:00 30m backup\n???\ndaily 02:00 10m logs\n"
+  saved = play(nightly, [
+    ("", "Mon  ·  · [2]"),
+    ("\x1b[B", "Tue  ·  · [2]"),
+    ("\tb", "Better: daily 02:10"),
+    ("\r", "Tue  ·  · [1]"),
+    ("s", "Saved"),
+  ])
+  if saved != nightly.replace("02:00 30m", "02:10 30m") { panic("it saved {saved}") }
+}
+
+// The first jobs have the most runs and the longest that the notation allows.
+fn work_on_a_large_schedule() {
+  heaviest = "daily 00:00/1m 7d heavy\n"
+  rest = heaviest.repeat(99) + "daily 00:00/1h 10m hourly\n".repeat(10_000)
+  saved = play(heaviest + rest, [
+    ("", "Peak 1018000 at Mon 00:00"),
+    ("\tb", "No other start time helps heavy."),
+    (".s", "Saved"),
+  ])
+  if saved != "daily 00:05/1m 7d heavy\n" + rest { panic("the large file was saved wrongly") }
+}
+
+fn main() {
+  flatten_a_pileup()
+  work_on_a_large_schedule()
 }
