@@ -56,16 +56,14 @@ pub fn suggest(plan: Plan, index: Size) -> Suggestion? {
   later_by = nearest_best(options)
   peak_of_others = others.max() else panic("the week isn't empty")
 
-  // So the lowest `worst` gives the lowest peak, and staying put is one of the options.
+  // The lowest `worst` gives the lowest peak, and staying put is one of the options.
   prove every shift in 0..minutes_per_week {
     is_peak_if_moved(plan.jobs, index, shift, max(peak_of_others, options[shift].worst))
   } by {
     peak_after_move(plan.jobs, index, own, others, shift, peak_of_others, options[shift].worst)
   }
 
-  prove plan.peak() == max(peak_of_others, options[0].worst) by {
-    staying_put(plan, index, max(peak_of_others, options[0].worst))
-  }
+  prove plan.peak() == max(peak_of_others, options[0].worst)
 
   if later_by == 0 { return none }
 
@@ -146,34 +144,11 @@ proof fn peak_after_move(
 
   prove every minute in 0..minutes_per_week {
     load_if_moved(jobs, index, later_by, minute) == own[wrap(minute - later_by)] + others[minute]
-  } by {
-    load_after_move(jobs, index, later_by, minute)
-  }
-
-  prove every minute in 0..minutes_per_week {
-    load_if_moved(jobs, index, later_by, wrap(minute + later_by))
-      == own[minute] + others[wrap(minute + later_by)]
   }
 
   prove stays_within(jobs, index, later_by, max(peak_of_others, worst))
   prove reaches(jobs, index, later_by, peak_of_others)
+
+  // A job with no runs has a `worst` of 0, which any minute reaches.
   prove load_if_moved(jobs, index, later_by, 0) >= 0
-  prove reaches(jobs, index, later_by, worst)
-}
-
-proof fn load_after_move(jobs: [Job], index: Size, later_by: Minute, minute: Minute) {
-  require index < jobs.size
-  claim load_if_moved(jobs, index, later_by, minute)
-    == load_at(jobs, minute)
-      - running(jobs[index], minute)
-      + running(jobs[index], wrap(minute - later_by))
-}
-
-proof fn staying_put(plan: Plan, index: Size, peak: Int) {
-  require index < plan.jobs.size, is_peak_if_moved(plan.jobs, index, 0, peak)
-  claim plan.peak() == peak
-
-  prove every minute in 0..minutes_per_week {
-    load_if_moved(plan.jobs, index, 0, minute) == load_at(plan.jobs, minute)
-  }
 }

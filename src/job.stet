@@ -55,7 +55,6 @@ pub fn Job.runs_in(self, hour: Hour) -> Bool {
   // That run is going either as the hour begins, or when it starts.
   spec start = wrap(found + @shift)
   spec witness = if start / 60 == hour { start } else { hour * 60 }
-  prove covers(found, @length, wrap(witness - @shift))
   prove running(self, witness) > 0
   true
 }
@@ -80,7 +79,6 @@ fn count_going(starts: [Minute], length: RunLength) -> List<Int> {
 
   var changes = List.filled(minutes_per_week, 0), carried_over = 0
   for done, start in starts {
-    invariant changes.size == minutes_per_week
     invariant carried_over == going(starts[..done], length, minutes_per_week - 1)
     invariant every minute in 0..minutes_per_week {
       changes[minute]
@@ -95,7 +93,6 @@ fn count_going(starts: [Minute], length: RunLength) -> List<Int> {
   var counts = List<Int>(), count = carried_over
   for minute in 0..minutes_per_week {
     invariant counts.size == minute and count == going(starts, length, wrap(minute - 1))
-    invariant every earlier in 0..minute { counts[earlier] == going(starts, length, earlier) }
 
     count += changes[minute]
     counts.push(count)

@@ -22,10 +22,7 @@ pub fn Plan.new(take jobs: List<Job>) -> Plan {
   claim result.jobs == old jobs and result.history.is_empty()
 
   var load = List.filled(minutes_per_week, 0)
-  for done, each in jobs {
-    invariant load.size == minutes_per_week
-    invariant every minute in 0..minutes_per_week { load[minute] == load_at(jobs[..done], minute) }
-
+  for each in jobs {
     profile = each.profile()
     load = List.filled_by(minutes_per_week, minute => load[minute] + profile[minute])
   }

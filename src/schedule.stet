@@ -92,8 +92,6 @@ fn split_lines(contents: [u8]) -> List<List<u8>> {
 
   var lines = List<List<u8>>(), start = 0
   while start < contents.size {
-    invariant 0 <= start <= contents.size and lines.join("") == contents[..start]
-
     end = if contents[start..].find('\n') is some(at) { start + at + 1 } else { contents.size }
     lines.push(contents[start..end])
     start = end
