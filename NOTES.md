@@ -22,3 +22,21 @@
    for byte.
 6. The saved file gives the week that I saw on the screen.
 7. A save never leaves half a file, or overwrites what someone else wrote since I opened it.
+
+## Other rules
+- Seconds in a duration are rounded up to a minute. Runs start on whole minutes, so this changes no
+  count.
+- Every day has 24 hours. There are no time zones or daylight saving.
+- Red is the peak that the file had when it was opened, or 4 if that's less, and magenta is anything
+  higher. So the grid cools as the week flattens. A count that's too wide for its cell shows as `+`.
+- The cursor wraps round the week. It stays put when a job moves, and the job stays picked.
+- A suggestion is dropped by any other key that looks, picks, moves or saves. Of two starts that are as
+  good and as near, it's the later.
+- Undo goes back to when the file was opened, even past a save, and picks the job that it moves.
+- A moved time is written as HH:MM. Day names keep their capitals, and days that cover the whole week
+  are left as written.
+- If the file was changed or removed since it was opened or last saved, the save is refused.
+- `q` asks about unsaved moves, and Ctrl-C and signals don't. However it ends, unsaved moves are listed
+  on standard error.
+- It exits with 0 after `q`, 130 after Ctrl-C, 1 if it can't read the file or use the terminal, and 2
+  for a wrong command line.
