@@ -10,7 +10,12 @@ pub const minutes_per_week = days_per_week * minutes_per_day
 pub type Minute = Int where 0 <= it < minutes_per_week
 
 // Goes round the week as many times as it takes, in either direction.
-pub fn wrap(minutes: Int) -> Minute { minutes.floor_mod(minutes_per_week) }
+pub fn wrap(minutes: Int) -> Minute {
+  // Other claims call this, so it has one of its own.
+  claim (minutes - result) % (7 * 24 * 60) == 0
+
+  minutes.floor_mod(minutes_per_week)
+}
 
 expect wrap(-1) == 10079 and wrap(10080) == 0 and wrap(61) == 61
 
