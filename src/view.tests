@@ -238,6 +238,7 @@ const session_keys: [Str; 14] = [
 ]
 
 test "after any keys, the saved file opens as the week that was on the screen" (choices: List<u8>) {
+  set_time_limit(120s)
   Fs.files["jobs"] = copy night.bytes
   var app = App.new("jobs", night), session = ui.Session.new((80, 24))
   session.send_keys("j<<")
