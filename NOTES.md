@@ -20,7 +20,8 @@
    does.
 5. Saving changes only the times that I moved. My comments, spacing and unreadable lines stay, byte
    for byte.
-6. The saved file gives the week that I saw on the screen.
+6. The saved file gives the week that I saw on the screen, and a job counts as saved only when the
+   file has its time.
 7. A save never leaves half a file, or overwrites what someone else wrote since I opened it.
 
 ## Other rules
@@ -36,6 +37,8 @@
 - A moved time is written as HH:MM. Day names keep their capitals, and days that cover the whole week
   are left as written.
 - If the file was changed or removed since it was opened or last saved, the save is refused.
+- A save can fail after it has replaced the file, which a power cut could still take back. The jobs that
+  it changed then count as unsaved, wherever they're moved, until a save succeeds.
 - `q` asks about unsaved moves, and Ctrl-C and signals don't. However it ends, unsaved moves are listed
   on standard error.
 - It exits with 0 after `q`, 130 after Ctrl-C, 1 if it can't read the file or use the terminal, and 2

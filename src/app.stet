@@ -27,8 +27,9 @@ pub type App {
   pub readonly schedule: Frozen<Schedule>,
   // Its jobs are in the order of the schedule's entries.
   pub readonly plan: Plan,
-  // Each job's shift when the file was last saved. The schedule itself stays as it was opened.
-  saved_shifts: List<Minute>,
+  // What the file may hold, as each job's shift: the version that was last saved, and those of any
+  // later saves that failed but may have replaced it. The schedule itself stays as it was opened.
+  file_versions: List<List<Minute>>,
   pub readonly opening_peak: Int,
   pub readonly cursor: Hour,
   // A job stays picked when it leaves the cursor's cell, so that it can be nudged further.
@@ -45,7 +46,7 @@ pub fn App.new(take path: Path, contents: [u8]) -> App {
     path,
     reply: opening_reply(schedule),
     schedule: Frozen.of(schedule),
-    saved_shifts: plan.shifts(),
+    file_versions: [plan.shifts()],
     opening_peak: plan.peak(),
     cursor: plan.peak_minute() / minutes_per_hour,
     plan,
@@ -79,11 +80,11 @@ pub fn App.perform(edit self, command: Command) {
   }
 }
 
-// The jobs that aren't where the file has them.
+// The jobs whose time the file isn't known to have.
 pub fn App.unsaved(self) -> List<Size> {
   var indexes = List<Size>()
   for index, each in @plan.jobs {
-    if each.shift != @saved_shifts[index] { indexes.push(index) }
+    if @file_versions.any(shifts => shifts[index] != each.shift) { indexes.push(index) }
   }
 
   indexes
@@ -97,16 +98,18 @@ pub fn App.save(edit self) {
   }
 
   shifts = @plan.shifts()
-  storage.save(@path, @schedule.revised(@saved_shifts), @schedule.revised(shifts)) catch e {
+  revised = @schedule.revised(shifts)
+  storage.save(@path, @file_versions.map(version => @schedule.revised(version)), revised) catch e {
     @reply = :warning(match e {
       storage.ChangedByOthers(_) => "Not saved: something else has changed the file."
       io.Error(error) => "Not saved: {error.unquoted()}"
     })
 
+    if e is io.Error(_) and storage.may_hold(@path, revised) { @file_versions.push_unique(shifts) }
     return
   }
 
-  @saved_shifts = shifts
+  @file_versions = [shifts]
   @reply = :note("Saved the new times of {count.with_noun("job", "jobs")}.")
 }
 

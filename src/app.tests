@@ -1,0 +1,51 @@
+import system { FakeDisk }
+
+with Fs, Disk, FileInfo, FileControl = FakeDisk.new()
+
+const backup = "daily 02:00 30m backup\n"
+
+// Moves the backup to 02:05, and saves it on a disk that fails once, at each step in turn.
+fn app_after_a_faulty_save() -> App {
+  Fs.files["jobs"] = copy backup.bytes
+  var app = App.new("jobs", backup)
+  app.perform(:pick_next)
+  app.perform(:nudge(5))
+  Fs.failing_changes = [each(0..10)]
+  app.save()
+  Fs.failing_changes = []
+  app
+}
+
+test "after a failed save and an undo, the job counts as saved exactly if the file has its time" {
+  var app = app_after_a_faulty_save()
+  app.perform(:undo)
+  expect app.unsaved().is_empty() == (Fs.files["jobs"] == backup)
+
+  app.save()
+  expect app.unsaved().is_empty() and Fs.files["jobs"] == backup
+}
+
+test "what a failed save left in the file isn't taken for someone else's edit" {
+  var app = app_after_a_faulty_save()
+  app.perform(:nudge(5))
+  app.save()
+  expect app.reply == :note("Saved the new times of 1 job.")
+  expect Fs.files["jobs"] == "daily 02:10 30m backup\n"
+}
+
+test "someone else's edit is kept after a failed save too" {
+  var app = app_after_a_faulty_save()
+  Fs.files["jobs"] = copy "# theirs".bytes
+  app.perform(:nudge(5))
+  app.save()
+  expect app.unsaved() == [0] and Fs.files["jobs"] == "# theirs"
+}
+
+test "someone who puts back the file as it was opened has changed it" {
+  var app = app_after_a_faulty_save()
+  app.save()
+  Fs.files["jobs"] = copy backup.bytes
+  app.perform(:nudge(5))
+  app.save()
+  expect app.unsaved() == [0] and Fs.files["jobs"] == backup
+}
