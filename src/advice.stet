@@ -1,6 +1,9 @@
 // Finds a better start for one job, by trying every minute of the week.
 import ./job { Job, running }
 import ./plan { Plan, load_at }
+import ./score {
+  Score, can_be_helped, distance_of, is_better, is_preferred, meetings, score_if_moved,
+}
 import ./week { Minute, minutes_per_week, wrap }
 
 // How crowded a job's runs are, all taken together. Less is better, and earlier fields come first.
@@ -35,6 +38,14 @@ spec fn is_peak_if_moved(jobs: [Job], index: Size, later_by: Minute, peak: Int) 
   stays_within(jobs, index, later_by, peak) and reaches(jobs, index, later_by, peak)
 }
 
+spec fn score_of(crowding: Crowding) -> Score {
+  Score {
+    worst: crowding.worst,
+    minutes_at_worst: crowding.minutes_at_worst,
+    overlap: crowding.overlap,
+  }
+}
+
 // Returns the least crowded start, and of those the nearest, or none if that's the current one.
 pub fn suggest(plan: Plan, index: Size) -> Suggestion? {
   require index < plan.jobs.size
@@ -48,6 +59,28 @@ pub fn suggest(plan: Plan, index: Size) -> Suggestion? {
   // No move of this job gives a lower peak than the suggested one, or if there's none, than now.
   claim every other in 0..minutes_per_week {
     reaches(plan.jobs, index, other, result?.peak else plan.peak())
+  }
+
+  // It says that nothing helps exactly when nothing does.
+  claim (result is not none) == can_be_helped(plan.jobs, index)
+
+  // A suggestion is a real gain, and its figures are true.
+  claim if result is some(suggestion) {
+    score_of(suggestion.before) == score_if_moved(plan.jobs, index, 0)
+      and score_of(suggestion.after) == score_if_moved(plan.jobs, index, suggestion.later_by)
+      and is_better(score_of(suggestion.after), score_of(suggestion.before))
+  }
+
+  // It's the nearest of the best.
+  claim if result is some(suggestion) {
+    every other in 0..minutes_per_week {
+      is_preferred(
+        suggestion.later_by,
+        score_of(suggestion.after),
+        other,
+        score_if_moved(plan.jobs, index, other),
+      )
+    }
   }
 
   own = plan.jobs[index].profile()
@@ -65,6 +98,15 @@ pub fn suggest(plan: Plan, index: Size) -> Suggestion? {
 
   prove plan.peak() == max(peak_of_others, options[0].worst)
 
+  spec minutes = range_list(0, minutes_per_week)
+  prove own == minutes.map(minute => running(plan.jobs[index], wrap(minute)))
+  prove others == minutes.map(
+    minute => load_at(plan.jobs, wrap(minute)) - running(plan.jobs[index], wrap(minute))
+  )
+  prove every shift in 0..minutes_per_week {
+    score_of(options[shift]) == score_if_moved(plan.jobs, index, shift)
+  }
+
   if later_by == 0 { return none }
 
   after = options[later_by]
@@ -75,9 +117,19 @@ pub fn suggest(plan: Plan, index: Size) -> Suggestion? {
 fn nearest_best(options: [Crowding]) -> Minute {
   require options.size == minutes_per_week
   claim every option in options { options[result].worst <= option.worst }
+  claim every other in 0..minutes_per_week {
+    is_preferred(result, score_of(options[result]), other, score_of(options[other]))
+  }
 
   var best: Minute = 0
   for distance in 1..=minutes_per_week / 2 {
+    invariant distance_of(best) < distance
+    invariant every other in 0..minutes_per_week {
+      if distance_of(other) < distance {
+        is_preferred(best, score_of(options[best]), other, score_of(options[other]))
+      }
+    }
+
     if options[distance] < options[best] { best = distance }
     if options[minutes_per_week - distance] < options[best] { best = minutes_per_week - distance }
   }
@@ -105,10 +157,24 @@ fn crowding_by_shift(own: [Int], others: [Int]) -> List<Crowding> {
     is_worst(own, others, later_by, result[later_by].worst)
   }
 
+  claim every later_by in 0..minutes_per_week {
+    score_of(result[later_by]) == score.total(meetings(own, others, later_by, minutes_per_week))
+  }
+
   var options = List.filled(minutes_per_week, Crowding {})
   for minute, runs in own {
+    invariant every shift in 0..minutes_per_week {
+      score_of(options[shift]) == score.total(meetings(own, others, shift, minute))
+    }
+
     if runs <= 0 { continue }
     for later_by in 0..minutes_per_week {
+      invariant every shift in 0..minutes_per_week {
+        score_of(options[shift]) == score.total(
+          meetings(own, others, shift, if shift < later_by { minute + 1 } else { minute })
+        )
+      }
+
       options[later_by].add_minute(runs, others[wrap(minute + later_by)])
     }
   }

@@ -1,4 +1,5 @@
 import ./fixtures { job_at, plain_load }
+import ./job { RunLength }
 
 fn suggested_shift(take jobs: List<Job>) -> Minute? { suggest(Plan.new(jobs), 0)?.later_by }
 
@@ -33,22 +34,42 @@ test "nothing helps a job that's alone, or that meets the same load everywhere" 
   expect suggested_shift([job_at([0, 5], 10)]) is none
 }
 
-// A job's crowding by README.md's words, from the load with it and without it.
-fn plain_crowding(job: Job, others: [Int], later_by: Int) -> (Int, Int, Int) {
-  var runs_at = Map<Int, Int>()
-  for start in job.starts {
-    for elapsed in 0..job.length {
-      runs_at.increment((start + job.shift + later_by + elapsed) % 10080)
-    }
+// A job's crowding after each possible move, by README.md's words.
+fn plain_crowdings(job: Job, others: [Int]) -> List<(Int, Int, Int)> {
+  var busy = List<(Int, Int)>()
+  for minute, runs in plain_load([job]) {
+    if runs > 0 { busy.push((minute, runs)) }
   }
 
-  pileups = runs_at.map((minute, runs) => runs + others[minute])
-  worst = pileups.max() else 0
-  (
-    worst,
-    pileups.count(pileup => pileup == worst),
-    runs_at.map((minute, runs) => runs * others[minute]).sum(),
-  )
+  List.filled_by(10080, later_by => {
+    pileups = busy.map(((minute, runs)) => runs + others[(minute + later_by) % 10080])
+    worst = pileups.max() else 0
+    overlap = busy.sum(((minute, runs)) => runs * others[(minute + later_by) % 10080])
+    (worst, pileups.count(pileup => pileup == worst), overlap)
+  })
+}
+
+// The week's peak, and how many minutes are spent at it.
+fn plain_peak(jobs: [Job]) -> (Int, Int) {
+  load = plain_load(jobs)
+  peak = load.max() else 0
+  (peak, load.count(count => count == peak))
+}
+
+fn check_suggestion(job: Job, others: List<Job>) {
+  crowdings = plain_crowdings(job, plain_load(others))
+  ranks = List.filled_by(10080, later_by => (crowdings[later_by], min(later_by, 10080 - later_by)))
+  best = ranks.find_min_by(rank => rank)
+  suggestion = suggest(Plan.new([job] + others), 0)
+  expect suggestion?.later_by == if best == 0 { none } else { best }
+
+  Suggestion { later_by, peak, before, after } = suggestion else return
+  expect (before.worst, before.minutes_at_worst, before.overlap) == crowdings[0]
+  expect (after.worst, after.minutes_at_worst, after.overlap) == crowdings[later_by]
+
+  // What helps one job mustn't keep the server at its peak for longer.
+  new_peak = plain_peak([Job { ..job, shift: (job.shift + later_by) % 10080 }] + others)
+  expect peak == new_peak.0 and new_peak <= plain_peak([job] + others)
 }
 
 type ShortRun = Int where 1 <= it <= 4
@@ -66,11 +87,26 @@ test "a suggestion is the nearest of the least crowded starts" (
     job_at(List.filled_by(10080 / period, run => wrap(run * period)), each_length)
   })
 
-  load = plain_load(others)
-  ranks = List.filled_by(
-    10080,
-    later_by => (plain_crowding(job, load, later_by), min(later_by, 10080 - later_by)),
-  )
-  best = ranks.find_min_by(rank => rank)
-  expect suggested_shift([job] + others) == if best == 0 { none } else { best }
+  check_suggestion(job, others)
+}
+
+type Starts = List<Minute> where 1 <= it.size <= 7
+type MediumRun = Int where 1 <= it <= 90
+
+test "the best start is found for a job with several longer runs, among jobs of any length" (
+  starts: Starts,
+  length: MediumRun,
+  shift: Minute,
+  background: [(Starts, RunLength); 3],
+) {
+  set_time_limit(120s)
+  hourly = job_at(List.filled_by(168, hour => wrap(hour * 60)), 25)
+  others = background.map(((each_starts, each_length)) => job_at(each_starts, each_length))
+  check_suggestion(job_at(starts, length, shift), others + [hourly])
+}
+
+test "the best start is found for runs that last days, overlap each other and pass the week's end" {
+  set_time_limit(120s)
+  nightly = job_at(List.filled_by(7, day => wrap(day * 1440 + 120)), 200)
+  check_suggestion(job_at([9000, 9900], 2000), [nightly, job_at([100, 4000], 700)])
 }
