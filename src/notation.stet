@@ -1,4 +1,8 @@
 // The words of a job's line, which is `DAYS START DURATION NAME`. README.md describes them.
+import ./grammar {
+  Repeat, day_of, has_day, is_days, range_has, range_of, repeat_of, seconds_of, time_of,
+  week_starts,
+}
 import ./job { RunLength }
 import ./week {
   Minute, TimeOfDay, day_names, days_per_week, hours_per_day, minutes_per_day, minutes_per_hour,
@@ -24,39 +28,54 @@ pub type Timing {
   last: TimeOfDay?,
   interval: Interval,
   // The two words as they were written, so that a move can keep their style.
-  days_word: Text,
-  start_word: Text,
+  pub readonly days_word: Text,
+  pub readonly start_word: Text,
+}
+  // The numbers are what the words say.
+  claim is_days(@days_word) and every day in 0..7 { @is_on_day[day] == has_day(@days_word, day) }
+  claim repeat_of(@start_word) == as_repeat(@first, @last, @interval)
+
+spec fn as_repeat(first: TimeOfDay, last: TimeOfDay?, interval: Interval) -> Repeat {
+  Repeat {
+    first,
+    interval,
+    span: if last is some(time) { (time - first).floor_mod(1440) } else { 1439 },
+  }
 }
 
 pub fn Timing.parse(days: [u8], start: [u8]) -> Timing {
+  claim succeeds == (is_days(days) and repeat_of(start) is not none)
+  claim if succeeds { result.days_word == days and result.start_word == start }
+
   is_on_day = parse_days(days) else fail Problem.bad_days
   (window, interval_text) = start.cut('/')
   (first_text, last_text) = window.cut('-')
   first = parse_time(first_text) else fail Problem.bad_start
 
-  var timing = Timing {
-    is_on_day,
-    first,
-    last: none,
-    interval: minutes_per_day,
-    days_word: days.utf8_lossy(),
-    start_word: start.utf8_lossy(),
-  }
-
+  var last: TimeOfDay? = none, interval: Interval = minutes_per_day
   if last_text is some(text) {
     if interval_text is none { fail Problem.bad_start }
-    timing.last = parse_time(text) else fail Problem.bad_start
+    last = parse_time(text) else fail Problem.bad_start
   }
 
   if interval_text is some(text) {
-    timing.interval = parse_interval(text) else fail Problem.bad_interval
+    interval = parse_interval(text) else fail Problem.bad_interval
   }
 
-  timing
+  Timing {
+    is_on_day,
+    first,
+    last,
+    interval,
+    days_word: days.utf8() else panic("days that were read are ASCII"),
+    start_word: start.utf8() else panic("a start that was read is ASCII"),
+  }
 }
 
 // When each of the week's runs starts.
 pub fn Timing.starts(self) -> List<Minute> {
+  claim repeat_of(@start_word) is some(meant) and result == week_starts(@days_word, meant, 7)
+
   span = if @last is some(last) {
     (last - @first).floor_mod(minutes_per_day)
   } else {
@@ -65,8 +84,13 @@ pub fn Timing.starts(self) -> List<Minute> {
 
   var starts = List<Minute>()
   for day, is_on in @is_on_day {
+    invariant starts == week_starts(@days_word, as_repeat(@first, @last, @interval), day)
+
     if not is_on { continue }
+    spec earlier = starts
     for repeat in 0..=span / @interval {
+      invariant starts == earlier + grammar.series(day * 1440 + @first, @interval, repeat)
+
       starts.push(wrap(day * minutes_per_day + @first + repeat * @interval))
     }
   }
@@ -110,10 +134,14 @@ fn later_day(name: Str, days_later: Int) -> Text {
 
 // Rounding up to a whole minute doesn't change which runs overlap, since they all start on one.
 pub fn parse_duration(word: [u8]) -> RunLength? {
+  claim result == grammar.duration_of(word)
+
   RunLength.of((try parse_seconds(word)).ceil_div(60))
 }
 
 fn parse_interval(word: [u8]) -> Interval? {
+  claim result == grammar.interval_of(word)
+
   seconds = try parse_seconds(word)
   if seconds % 60 == 0 { Interval.of(seconds / 60) } else { none }
 }
@@ -130,8 +158,15 @@ table unit_seconds(unit: u8) -> Int? {
 
 // Reads numbers that each have a unit, such as "1h30m".
 fn parse_seconds(word: [u8]) -> Int? {
+  claim if result is some(total) { seconds_of(word, 0) == total }
+  claim if result is none and seconds_of(word, 0) is some(total) { total > 7 * 24 * 60 * 60 }
+
   var seconds = 0, at = 0
   while at < word.size {
+    invariant seconds >= 0
+    invariant seconds_of(word, 0)
+      == if seconds_of(word, at) is some(rest) { some(seconds + rest) } else { none }
+
     unit_at = word.skip(at, digits)
     number = try word[at..unit_at].parse_digits(10)
     unit = try unit_seconds(try word.get(unit_at))
@@ -143,6 +178,8 @@ fn parse_seconds(word: [u8]) -> Int? {
 }
 
 fn parse_time(word: [u8]) -> TimeOfDay? {
+  claim result == time_of(word)
+
   (hour_text, some(minute_text)) = word.cut(':') else return none
   if hour_text.size > 2 or minute_text.size != 2 { return none }
 
@@ -153,19 +190,40 @@ fn parse_time(word: [u8]) -> TimeOfDay? {
 }
 
 fn parse_days(word: [u8]) -> [Bool; 7]? {
+  claim (result is not none) == is_days(word)
+  claim if result is some(found) {
+    every day in 0..7 { found[day] == has_day(word, day) }
+  }
+
   if word.equals_no_case_ascii("daily") { return [true; 7] }
 
   var is_on_day = [false; 7]
   for range in word.split(',') {
+    invariant every day in 0..7 {
+      has_day(word, day)
+        == (is_on_day[day] or any text in _rest.remaining() { range_has(text, day) })
+    }
+
     (first_name, last_name) = range.cut('-')
     first = try parse_day(first_name)
     last = try parse_day(last_name else first_name)
+    spec earlier = is_on_day
     for later in 0..=(last - first).floor_mod(days_per_week) {
+      invariant every day in 0..7 {
+        is_on_day[day] == (earlier[day] or (day - first).floor_mod(7) < later)
+      }
+
       is_on_day[(first + later) % days_per_week] = true
     }
+
+    prove every day in 0..7 { is_on_day[day] == (earlier[day] or range_has(range, day)) }
   }
 
   is_on_day
 }
 
-fn parse_day(name: [u8]) -> Int? { day_names.find_where(day => name.equals_no_case_ascii(day)) }
+fn parse_day(name: [u8]) -> Int? {
+  claim result == day_of(name)
+
+  day_names.find_where(day => name.equals_no_case_ascii(day))
+}

@@ -108,3 +108,10 @@ test "moved words give the same runs, all moved by the same amount" (
   expect starts_of(timing.days_after(shift), timing.start_after(shift)).sorted()
     == expected.sorted()
 }
+
+test "a byte that isn't text is refused, wherever it is in the words" {
+  var words = copy "mon-fri,sun 09:00-17:00/1h30m".bytes
+  words[each(0..words.size)] = each(0x80, 0xe9, 0xff)
+  (days, start) = words.cut(' ')
+  expect Timing.parse(days, start else "") fails _
+}

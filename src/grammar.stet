@@ -1,0 +1,126 @@
+// What README.md says that a schedule's words mean. This is only for claims, and none of it runs.
+// It shares no code with the reader that's proved against it.
+import ./week { Minute }
+
+// Monday is 0.
+pub spec fn day_of(name: [u8]) -> Int? {
+  claim if result is some(day) { 0 <= day < 7 }
+
+  if name.size != 3 { return none }
+  match (name[0].lower_ascii(), name[1].lower_ascii(), name[2].lower_ascii()) {
+    ('m', 'o', 'n') => 0
+    ('t', 'u', 'e') => 1
+    ('w', 'e', 'd') => 2
+    ('t', 'h', 'u') => 3
+    ('f', 'r', 'i') => 4
+    ('s', 'a', 't') => 5
+    ('s', 'u', 'n') => 6
+    else => none
+  }
+}
+
+pub spec data DayRange { first: Int, last: Int }
+
+// Such as "wed" or "fri-mon".
+pub spec fn range_of(text: [u8]) -> DayRange? {
+  (first, last) = text.cut('-')
+  DayRange { first: try day_of(first), last: try day_of(last else first) }
+}
+
+pub spec fn range_has(text: [u8], day: Int) -> Bool {
+  range = range_of(text) else return false
+  if range.first <= range.last {
+    range.first <= day <= range.last
+  } else {
+    range.first <= day or day <= range.last
+  }
+}
+
+// Whether this is a DAYS word.
+pub spec fn is_days(word: [u8]) -> Bool {
+  word.equals_no_case_ascii("daily") or every text in word.parts(',') { range_of(text) is not none }
+}
+
+pub spec fn has_day(word: [u8], day: Int) -> Bool {
+  word.equals_no_case_ascii("daily") or any text in word.parts(',') { range_has(text, day) }
+}
+
+// The minutes since midnight of H:MM or HH:MM.
+pub spec fn time_of(text: [u8]) -> Int? {
+  claim if result is some(time) { 0 <= time < 1440 }
+
+  (hour_text, some(minute_text)) = text.cut(':') else return none
+  hour = try hour_text.parse_digits(10)
+  minute = try minute_text.parse_digits(10)
+  if hour_text.size <= 2 and minute_text.size == 2 and hour < 24 and minute < 60 {
+    hour * 60 + minute
+  } else {
+    none
+  }
+}
+
+const digits = ascii_set("0123456789")
+
+// Adds up numbers that each have a unit, such as "1h30m", from the position `at`.
+pub spec fn seconds_of(text: [u8], at: Int) -> Int? {
+  require 0 <= at <= text.size
+  decreases text.size - at
+  claim if result is some(seconds) { seconds >= 0 }
+
+  if at == text.size { return 0 }
+
+  unit_at = text.skip(at, digits)
+  unit = match try text.get(unit_at) {
+    's' => 1
+    'm' => 60
+    'h' => 60 * 60
+    'd' => 24 * 60 * 60
+    else => return none
+  }
+
+  (try text[at..unit_at].parse_digits(10)) * unit + (try seconds_of(text, unit_at + 1))
+}
+
+// The minutes that a DURATION word takes up, counting a part of one as a whole.
+pub spec fn duration_of(word: [u8]) -> Int? {
+  seconds = try seconds_of(word, 0)
+  if 1 <= seconds <= 7 * 24 * 60 * 60 { (seconds + 59) / 60 } else { none }
+}
+
+pub spec fn interval_of(text: [u8]) -> Int? {
+  seconds = try seconds_of(text, 0)
+  if 60 <= seconds <= 24 * 60 * 60 and seconds % 60 == 0 { seconds / 60 } else { none }
+}
+
+// A day's runs start at `first`, and then at each `interval` for up to `span` more minutes.
+pub spec data Repeat { first: Int, span: Int, interval: Int }
+
+// What a START word means.
+pub spec fn repeat_of(word: [u8]) -> Repeat? {
+  (window, interval_text) = word.cut('/')
+  (first_text, last_text) = window.cut('-')
+  first = try time_of(first_text)
+  if last_text is none and interval_text is none {
+    return Repeat { first, span: 1439, interval: 1440 }
+  }
+
+  span = if last_text is some(text) { ((try time_of(text)) - first).floor_mod(1440) } else { 1439 }
+  Repeat { first, span, interval: try interval_of(try interval_text) }
+}
+
+// The first `count` of the times that begin at `first` and are `interval` apart.
+pub spec fn series(first: Int, interval: Int, count: Int) -> [Minute] {
+  if count <= 0 { return [] }
+  last: Minute = (first + (count - 1) * interval).floor_mod(10080)
+  series(first, interval, count - 1) + [last]
+}
+
+// When each run starts, for the days of the week that come before `end`.
+pub spec fn week_starts(days: [u8], repeat: Repeat, end: Int) -> [Minute] {
+  if end <= 0 or repeat.interval <= 0 { return [] }
+
+  day = end - 1
+  if not has_day(days, day) { return week_starts(days, repeat, day) }
+  week_starts(days, repeat, day)
+    + series(day * 1440 + repeat.first, repeat.interval, repeat.span / repeat.interval + 1)
+}
