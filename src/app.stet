@@ -117,7 +117,8 @@ pub fn App.save(edit self) {
 pub fn App.timing_text(self, index: Size, later_by: Minute = 0) -> Text {
   timing = @schedule.entries[index].timing
   shift = wrap(@plan.jobs[index].shift + later_by)
-  "{timing.days_after(shift)} {timing.start_after(shift)}"
+  (days, start) = timing.words_after(shift)
+  "{days} {start}"
 }
 
 fn App.look_at_next_peak(edit self) {

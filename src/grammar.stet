@@ -1,5 +1,6 @@
 // What README.md says that a schedule's words mean. This is only for claims, and none of it runs.
 // It shares no code with the reader that's proved against it.
+import ./job { RunLength, going }
 import ./week { Minute }
 
 // Monday is 0.
@@ -123,4 +124,30 @@ pub spec fn week_starts(days: [u8], repeat: Repeat, end: Int) -> [Minute] {
   if not has_day(days, day) { return week_starts(days, repeat, day) }
   week_starts(days, repeat, day)
     + series(day * 1440 + repeat.first, repeat.interval, repeat.span / repeat.interval + 1)
+}
+
+// How many runs are going at `minute`, for a job with these DAYS and START words.
+pub spec fn runs_at(days: [u8], start: [u8], length: Int, minute: Minute) -> Int {
+  repeat = repeat_of(start) else return 0
+  going(week_starts(days, repeat, 7), length, minute)
+}
+
+// Whether this is one word, of printable ASCII, that couldn't be taken for a comment.
+pub spec fn is_plain_word(word: [u8]) -> Bool {
+  word.size > 0 and every byte in word { '#' < byte < 127 }
+}
+
+// Whether the new DAYS and START can be read, and give the runs of the old ones, `shift` later.
+pub spec fn are_words_later(
+  days: [u8],
+  start: [u8],
+  new_days: [u8],
+  new_start: [u8],
+  length: RunLength,
+  shift: Minute,
+) -> Bool {
+  is_days(new_days) and repeat_of(new_start) is not none and every minute in 0..10080 {
+    runs_at(new_days, new_start, length, minute)
+      == runs_at(days, start, length, (minute - shift).floor_mod(10080))
+  }
 }

@@ -1,7 +1,9 @@
 // The words of a job's line, which is `DAYS START DURATION NAME`. README.md describes them.
+part proofs/notation
+
 import ./grammar {
-  Repeat, day_of, has_day, is_days, range_has, range_of, repeat_of, seconds_of, time_of,
-  week_starts,
+  Repeat, are_words_later, day_of, has_day, is_days, range_has, range_of, repeat_of, seconds_of,
+  time_of, week_starts,
 }
 import ./job { RunLength }
 import ./week {
@@ -34,6 +36,7 @@ pub type Timing {
   // The numbers are what the words say.
   claim is_days(@days_word) and every day in 0..7 { @is_on_day[day] == has_day(@days_word, day) }
   claim repeat_of(@start_word) == as_repeat(@first, @last, @interval)
+  claim @last is none or @start_word.has('/')
 
 spec fn as_repeat(first: TimeOfDay, last: TimeOfDay?, interval: Interval) -> Repeat {
   Repeat {
@@ -98,32 +101,93 @@ pub fn Timing.starts(self) -> List<Minute> {
   starts
 }
 
+// The DAYS and START words for this timing once it's `shift` later.
+pub fn Timing.words_after(self, shift: Minute) -> (Text, Text) {
+  claim grammar.is_plain_word(result.0) and grammar.is_plain_word(result.1)
+  claim every length: RunLength {
+    are_words_later(@days_word, @start_word, result.0, result.1, length, shift)
+  }
+
+  // What hasn't moved is left as it was written.
+  claim if wrap(@first + shift) < 1440 { result.0 == @days_word }
+  claim if shift % 1440 == 0 { result.1 == @start_word }
+  claim result.1.cut('/').1 == @start_word.cut('/').1
+
+  days = @days_after(shift)
+  start = @start_after(shift)
+  proof days_are_plain(days)
+  proof start_is_plain(start)
+  prove every length: RunLength {
+    are_words_later(@days_word, @start_word, days, start, length, shift)
+  } by {
+    moved_runs(@days_word, @start_word, days, start, length, shift)
+  }
+
+  (days, start)
+}
+
 // The DAYS word for this timing once it's `shift` later. It changes only if the first start has
 // crossed midnight. Each name is replaced where it stands, so columns stay lined up.
-pub fn Timing.days_after(self, shift: Minute) -> Text {
+fn Timing.days_after(self, shift: Minute) -> Text {
+  claim is_days(result) and are_days_later(@days_word, result, (@first + shift) / 1440)
+  claim if wrap(@first + shift) < 1440 { result == @days_word }
+
   if @is_on_day.all(is_on => is_on) { return @days_word }
 
   days_later = (@first + shift) / minutes_per_day
-  @days_word.split(',')
-    .map(range => range.split('-').map(name => later_day(name, days_later)).join("-"))
-    .join(",")
+  ranges = @days_word.split(',').map(range => later_range(range, days_later))
+  proof joined_ranges_are_later(@days_word, ranges.map(range => range.bytes), days_later)
+  proof parts_rejoin(@days_word, @days_word.parts(','), ",")
+  prove if days_later % 7 == 0 { ranges.map(range => range.bytes) == @days_word.parts(',') }
+  ranges.join(",")
 }
 
 // The START word for this timing once it's `shift` later.
-pub fn Timing.start_after(self, shift: Minute) -> Text {
+fn Timing.start_after(self, shift: Minute) -> Text {
+  claim repeat_of(result)
+    == Repeat { ..as_repeat(@first, @last, @interval), first: (@first + shift) % 1440 }
+  claim result.cut('/').1 == @start_word.cut('/').1
+
   if shift % minutes_per_day == 0 { return @start_word }
 
   var word = week.clock_text(wrap(@first + shift))
-  if @last is some(last) { word.add("-{week.clock_text(wrap(last + shift))}") }
+  proof cut_join(word, '-', "")
+  if @last is some(last) {
+    last_text = week.clock_text(wrap(last + shift))
+    proof cut_join(word, '-', last_text)
+    word.add("-{last_text}")
+  }
+
+  spec window = word
   if @start_word.find('/') is some(slash) { word.add(@start_word[slash..]) }
+  proof window_is_replaced(@start_word, window, word)
   word
 }
 
+fn later_range(range: Str, days_later: Size) -> Text {
+  claim if range_of(range) is not none { is_range_later(range, result, days_later) }
+  claim if days_later % 7 == 0 { result == range }
+
+  (first, last) = range.cut('-')
+  var later = later_day(first, days_later)
+  if last is some(name) { later.add("-{later_day(name, days_later)}") }
+  later
+}
+
 // Returns the name of a later day, with capitals where `name` has them.
-fn later_day(name: Str, days_later: Int) -> Text {
+fn later_day(name: Str, days_later: Size) -> Text {
+  claim day_of(name) is some(earlier) and day_of(result) == (earlier + days_later) % 7
+  claim if days_later % 7 == 0 { result == name }
+
   day = parse_day(name) else panic("the name was read before")
   var later = ""
   for at, letter in day_names[(day + days_later) % days_per_week].bytes {
+    invariant later.size == at
+    invariant every done in 0..at {
+      later[done].lower_ascii() == day_names[(day + days_later) % 7][done].lower_ascii()
+        and (later[done] is 'A'..='Z') == (name[done] is 'A'..='Z')
+    }
+
     later.push_char(
       Char(if name[at] is 'A'..='Z' { letter.upper_ascii() } else { letter.lower_ascii() })
     )

@@ -64,8 +64,8 @@ test "wrong durations are refused" {
 }
 
 fn words_after(days: Str, start: Str, minutes: Int) -> Text {
-  timing = Timing.parse(days, start)
-  "{timing.days_after(wrap(minutes))} {timing.start_after(wrap(minutes))}"
+  words = Timing.parse(days, start).words_after(wrap(minutes))
+  "{words.0} {words.1}"
 }
 
 test "a move within the day changes only the times" {

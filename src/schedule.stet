@@ -77,11 +77,12 @@ pub fn Schedule.revised(self, shifts: [Minute]) -> List<u8> {
 }
 
 fn Entry.revise(self, text: [u8], shift: Minute) -> List<u8> {
+  (days, start) = @timing.words_after(shift)
   concat([
     text[..@days_at.start],
-    @timing.days_after(shift),
+    days,
     text[@days_at.end..@start_at.start],
-    @timing.start_after(shift),
+    start,
     text[@start_at.end..],
   ])
 }

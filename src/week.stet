@@ -1,4 +1,5 @@
 // The week as a circle of minutes. Minute 0 is Monday 00:00, and Sunday 23:59 is followed by it.
+import ./grammar
 
 pub const minutes_per_hour = 60
 pub const hours_per_day = 24
@@ -29,7 +30,13 @@ pub const day_names: [Str; 7] = ["Mon", "Tue", "Wed", "Thu", "Fri", "Sat", "Sun"
 
 // Such as "02:05".
 pub fn clock_text(minute: Minute) -> Text {
+  claim grammar.time_of(result) == minute % 1440
+  claim every byte in result.bytes { '0' <= byte <= ':' }
+
   time = minute % minutes_per_day
+  proof number_reads_back(time / 60, 2)
+  proof number_reads_back(time % 60, 2)
+  proof cut_join(zero_padded(time / 60, 2), ':', zero_padded(time % 60, 2))
   "{(time / minutes_per_hour).zero_pad(2)}:{(time % minutes_per_hour).zero_pad(2)}"
 }
 
