@@ -1,5 +1,10 @@
 // A schedule file: its lines exactly as they were read, and the jobs that they describe.
-import ./job { Job, RunLength }
+part proofs/schedule
+
+import ./job { Job, RunLength, running }
+import ./layout {
+  JobLine, Word, first_word, has_words, job_in, job_positions, line_runs, lines_of, nth_word,
+}
 import ./notation { Problem, Timing }
 import ./week { Minute }
 
@@ -22,13 +27,49 @@ pub type Schedule {
   pub readonly entries: List<Entry>,
   pub readonly unreadable: List<Unreadable>,
 }
+  // There's an entry for each line that describes a job, and it says what that line does.
+  claim @entries.map(entry => Int(entry.line)) == job_positions(@lines)
+  claim every entry in @entries {
+    entry.line < @lines.size and is_read_from(entry, @lines[entry.line])
+  }
+
+spec fn is_read_from(entry: Entry, text: [u8]) -> Bool {
+  job_in(text) == JobLine {
+    days: entry.timing.days_word,
+    start: entry.timing.start_word,
+    length: entry.length,
+  }
+    and is_word_at(text, 0, entry.days_at)
+    and is_word_at(text, 1, entry.start_at)
+}
+
+spec fn is_word_at(text: [u8], number: Int, span: Span) -> Bool {
+  span.start < span.end <= text.size
+    and nth_word(text, number).text == text[span.start..span.end]
+    and nth_word(text, number).rest == text[span.end..]
+}
 
 pub fn Schedule.parse(contents: [u8]) -> Schedule {
   claim result.lines.join("") == contents
+  claim result.lines == lines_of(contents)
+
+  // No line is left out of the week without being reported, unless it's blank or a comment.
+  claim every line, text in result.lines {
+    result.unreadable.any(each => each.line == line)
+      == (has_words(text, 1) and job_in(text) is none)
+  }
 
   lines = split_lines(contents)
   var entries = List<Entry>(), unreadable = List<Unreadable>()
   for line, text in lines {
+    invariant entries.map(each => Int(each.line))
+      == range_list(0, line).filter(at => lines.get(at) is some(each) and job_in(each) is not none)
+    invariant every each in entries { each.line < line and is_read_from(each, lines[each.line]) }
+    invariant every at, each_text in lines {
+      unreadable.any(each => each.line == at)
+        == (at < line and has_words(each_text, 1) and job_in(each_text) is none)
+    }
+
     words = find_words(text)
     if words.is_empty() { continue }
 
@@ -43,8 +84,20 @@ pub fn Schedule.parse(contents: [u8]) -> Schedule {
   Schedule { lines, entries, unreadable }
 }
 
+// Whether this job, before any move, has the runs that the line describes.
+pub spec fn is_job_of(text: [u8], job: Job) -> Bool {
+  every minute in 0..10080 {
+    running(Job { ..job, shift: 0 }, minute) == line_runs(text, minute)
+  }
+}
+
 // One job for each entry, in the same order.
 pub fn Schedule.jobs(self) -> List<Job> {
+  claim result.size == @entries.size
+  claim every index, entry in @entries {
+    result[index].shift == 0 and is_job_of(@lines[entry.line], result[index])
+  }
+
   @entries.map(entry => Job { starts: Frozen.of(entry.timing.starts()), length: entry.length })
 }
 
@@ -90,9 +143,12 @@ fn Entry.revise(self, text: [u8], shift: Minute) -> List<u8> {
 // Each line keeps its line ending. This is `split_inclusive`, with a claim that nothing is lost.
 fn split_lines(contents: [u8]) -> List<List<u8>> {
   claim result.join("") == contents
+  claim result == lines_of(contents)
 
   var lines = List<List<u8>>(), start = 0
   while start < contents.size {
+    invariant lines + lines_of(contents[start..]) == lines_of(contents)
+
     end = if contents[start..].find('\n') is some(at) { start + at + 1 } else { contents.size }
     lines.push(contents[start..end])
     start = end
@@ -102,6 +158,10 @@ fn split_lines(contents: [u8]) -> List<List<u8>> {
 }
 
 fn parse_entry(line: Size, text: [u8], words: [Span]) -> Entry {
+  proved require are_words_of(text, words)
+  claim succeeds == (job_in(text) is not none)
+  claim if succeeds { result.line == line and is_read_from(result, text) }
+
   [days, start, duration, name, ..] = words else fail Problem.too_few_words
   Entry {
     line,
@@ -122,11 +182,24 @@ fn Span.of(self, text: [u8]) -> [u8] { text[@start..@end] }
 const blanks = ascii_set(" \t\r\n")
 const byte_order_mark = "\u{feff}"
 
+spec fn are_words_of(text: [u8], words: [Span]) -> Bool {
+  has_words(text, words.size)
+    and not has_words(text, words.size + 1)
+    and every number, span in words { is_word_at(text, number, span) }
+}
+
 // Finds the words before the line's comment, which begins at a word that starts with #.
 fn find_words(text: [u8]) -> List<Span> {
+  claim are_words_of(text, result)
+
   var words = List<Span>()
   var end = if text.starts_with(byte_order_mark) { byte_order_mark.size } else { 0 }
   loop {
+    invariant nth_word(text, words.size) == first_word(text[end..])
+    invariant has_words(text, words.size)
+    invariant every number, span in words { is_word_at(text, number, span) }
+
+    proof word_from(text, end)
     start = text.skip(end, blanks)
     if start == text.size or text[start] == '#' { return words }
 
