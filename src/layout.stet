@@ -62,3 +62,18 @@ pub spec fn line_runs(line: [u8], minute: Minute) -> Int {
   found = job_in(line) else return 0
   grammar.runs_at(found.days, found.start, found.length, minute)
 }
+
+// The line with other DAYS and START words, and every other byte as it was.
+pub spec fn with_times(line: [u8], days: [u8], start: [u8]) -> [u8] {
+  first = nth_word(line, 0)
+  second = nth_word(line, 1)
+  line[..mark_size(line)] + first.gap + days + second.gap + start + second.rest
+}
+
+// Whether `moved` differs from a job's line only in DAYS and START, and has its runs `shift` later.
+pub spec fn is_moved_line(line: [u8], moved: [u8], shift: Minute) -> Bool {
+  found = job_in(moved) else return false
+  moved == with_times(line, found.days, found.start) and every minute in 0..10080 {
+    line_runs(moved, minute) == line_runs(line, (minute - shift).floor_mod(10080))
+  }
+}

@@ -1,9 +1,11 @@
 // A schedule file: its lines exactly as they were read, and the jobs that they describe.
 part proofs/schedule
 
+import ./grammar
 import ./job { Job, RunLength, running }
 import ./layout {
-  JobLine, Word, first_word, has_words, job_in, job_positions, line_runs, lines_of, nth_word,
+  JobLine, Word, first_word, has_words, is_moved_line, with_times, job_in, job_positions, line_runs,
+  lines_of, nth_word,
 }
 import ./notation { Problem, Timing }
 import ./week { Minute }
@@ -29,6 +31,9 @@ pub type Schedule {
 }
   // There's an entry for each line that describes a job, and it says what that line does.
   claim @entries.map(entry => Int(entry.line)) == job_positions(@lines)
+  claim every later, entry in @entries {
+    every earlier in 0..later { @entries[earlier].line < entry.line }
+  }
   claim every entry in @entries {
     entry.line < @lines.size and is_read_from(entry, @lines[entry.line])
   }
@@ -112,6 +117,15 @@ pub fn Schedule.revised_lines(self, shifts: [Minute]) -> List<List<u8>> {
       or any index, entry in @entries { entry.line == line and shifts[index] != 0 }
   }
 
+  // In that line only the days and the start change, and they give the moved runs.
+  claim every index, entry in @entries {
+    if shifts[index] == 0 {
+      result[entry.line] == @lines[entry.line]
+    } else {
+      is_moved_line(@lines[entry.line], result[entry.line], shifts[index])
+    }
+  }
+
   var lines = copy @lines
   for index, entry in @entries {
     if shifts[index] != 0 {
@@ -130,7 +144,12 @@ pub fn Schedule.revised(self, shifts: [Minute]) -> List<u8> {
 }
 
 fn Entry.revise(self, text: [u8], shift: Minute) -> List<u8> {
+  proved require is_read_from(self, text)
+  claim is_moved_line(text, result, shift)
+
   (days, start) = @timing.words_after(shift)
+  proof spans_give_with_times(text, @days_at, @start_at, days, start)
+  proof later_words_move_the_line(text, days, start, shift)
   concat([
     text[..@days_at.start],
     days,

@@ -79,3 +79,11 @@ test "any file is written back as it was, if nothing has moved" (contents: List<
   schedule = Schedule.parse(contents)
   expect schedule.revised(schedule.entries.map(_ => 0)) == contents
 }
+
+test "a moved line keeps its spacing, duration, name, comment and ending" {
+  lead = each("", " \t", "\u{feff}")
+  gap = each(" ", "\t  ")
+  rest = concat([" 90s  mon 23:59 caf", [0xe9], each("", " # mon 23:59 "), each("", "\n", "\r\n")])
+  expect Schedule.parse(concat(["{lead}mon{gap}23:59/60m", rest])).revised([1])
+    == concat(["{lead}tue{gap}00:00/60m", rest])
+}
