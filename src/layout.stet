@@ -1,6 +1,6 @@
 // How a file is made of lines, and a line of words. This is only for claims, and none of it runs.
 import ./grammar { are_words_later, duration_of, is_days, is_plain_word, repeat_of }
-import ./job { RunLength }
+import ./job { Job, RunLength, running }
 import ./week { Minute }
 
 // Each line keeps its line ending.
@@ -76,4 +76,17 @@ pub spec fn is_moved_line(line: [u8], moved: [u8], shift: Minute) -> Bool {
   moved == with_times(line, found.days, found.start) and every minute in 0..10080 {
     line_runs(moved, minute) == line_runs(line, (minute - shift).floor_mod(10080))
   }
+}
+
+// Whether a file has just these jobs, in this order, each with its runs where it has been moved to.
+pub spec fn describes(contents: [u8], jobs: [Job]) -> Bool {
+  job_positions(lines_of(contents)).size == jobs.size
+    and every index, each in jobs { has_job(contents, index, each) }
+}
+
+// Whether the file's job with this index has the same runs as `expected`.
+pub spec fn has_job(contents: [u8], index: Int, expected: Job) -> Bool {
+  position = job_positions(lines_of(contents)).get(index) else return false
+  line = lines_of(contents).get(position) else return false
+  every minute in 0..10080 { line_runs(line, minute) == running(expected, minute) }
 }

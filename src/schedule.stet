@@ -29,6 +29,7 @@ pub type Schedule {
   pub readonly entries: List<Entry>,
   pub readonly unreadable: List<Unreadable>,
 }
+  claim are_whole_lines(@lines)
   // There's an entry for each line that describes a job, and it says what that line does.
   claim @entries.map(entry => Int(entry.line)) == job_positions(@lines)
   claim every later, entry in @entries {
@@ -90,7 +91,7 @@ pub fn Schedule.parse(contents: [u8]) -> Schedule {
 }
 
 // Whether this job, before any move, has the runs that the line describes.
-pub spec fn is_job_of(text: [u8], job: Job) -> Bool {
+spec fn is_job_of(text: [u8], job: Job) -> Bool {
   every minute in 0..10080 {
     running(Job { ..job, shift: 0 }, minute) == line_runs(text, minute)
   }
@@ -98,33 +99,63 @@ pub spec fn is_job_of(text: [u8], job: Job) -> Bool {
 
 // One job for each entry, in the same order.
 pub fn Schedule.jobs(self) -> List<Job> {
-  claim result.size == @entries.size
-  claim every index, entry in @entries {
-    result[index].shift == 0 and is_job_of(@lines[entry.line], result[index])
-  }
+  claim @has_jobs(result) and every each in result { each.shift == 0 }
 
   @entries.map(entry => Job { starts: Frozen.of(entry.timing.starts()), length: entry.length })
+}
+
+// Whether `lines` are this file's, with each entry's times moved by its shift and no other change.
+pub spec fn Schedule.is_revision(self, shifts: [Minute], lines: [[u8]]) -> Bool {
+  lines.size == @lines.size
+    and shifts.size == @entries.size
+    and every line, text in @lines {
+      lines[line] == text
+        or any index, entry in @entries { entry.line == line and shifts[index] != 0 }
+    }
+    and every index, entry in @entries {
+      shifts[index] == 0 or is_moved_line(@lines[entry.line], lines[entry.line], shifts[index])
+    }
+}
+
+// Whether these are the file's jobs, in order, however they've been moved since.
+pub spec fn Schedule.has_jobs(self, jobs: [Job]) -> Bool {
+  jobs.size == @entries.size
+    and every index, entry in @entries { is_job_of(@lines[entry.line], jobs[index]) }
+}
+
+// A revised file has the same jobs, and has each one whose shift it was given where that is now.
+pub proof fn revision_has_the_moved_jobs(
+  schedule: Schedule,
+  jobs: [Job],
+  shifts: [Minute],
+  contents: [u8],
+) {
+  require schedule.has_jobs(jobs), schedule.is_revision(shifts, lines_of(contents))
+  claim job_positions(lines_of(contents)).size == jobs.size
+  claim every index, each in jobs {
+    if each.shift == shifts[index] { layout.has_job(contents, index, each) }
+  }
+
+  revision_keeps_job_positions(schedule, shifts, lines_of(contents))
+  prove every index, each in jobs {
+    if each.shift == shifts[index] { layout.has_job(contents, index, each) }
+  } by {
+    line = schedule.entries[index].line
+    prove job_positions(lines_of(contents))[index] == line
+    prove shifts[index] != 0 or lines_of(contents)[line] == schedule.lines[line]
+    prove every minute in 0..10080 {
+      line_runs(lines_of(contents)[line], minute) == running(each, minute)
+    } by {
+      earlier = (minute - each.shift).floor_mod(10080)
+      prove running(Job { ..each, shift: 0 }, earlier) == line_runs(schedule.lines[line], earlier)
+    }
+  }
 }
 
 // Returns the file's lines with each entry's times moved by its shift.
 pub fn Schedule.revised_lines(self, shifts: [Minute]) -> List<List<u8>> {
   require shifts.size == @entries.size
-  claim result.size == @lines.size
-
-  // Only the line of a job that has moved can change.
-  claim every line, text in @lines {
-    result[line] == text
-      or any index, entry in @entries { entry.line == line and shifts[index] != 0 }
-  }
-
-  // In that line only the days and the start change, and they give the moved runs.
-  claim every index, entry in @entries {
-    if shifts[index] == 0 {
-      result[entry.line] == @lines[entry.line]
-    } else {
-      is_moved_line(@lines[entry.line], result[entry.line], shifts[index])
-    }
-  }
+  claim @is_revision(shifts, result)
 
   var lines = copy @lines
   for index, entry in @entries {
@@ -139,8 +170,11 @@ pub fn Schedule.revised_lines(self, shifts: [Minute]) -> List<List<u8>> {
 // Returns the whole file, as `revised_lines` has it.
 pub fn Schedule.revised(self, shifts: [Minute]) -> List<u8> {
   require shifts.size == @entries.size
+  claim @is_revision(shifts, lines_of(result))
 
-  @revised_lines(shifts).join("")
+  lines = @revised_lines(shifts)
+  proof revision_splits_back(self, shifts, lines)
+  lines.join("")
 }
 
 fn Entry.revise(self, text: [u8], shift: Minute) -> List<u8> {
@@ -162,8 +196,9 @@ fn Entry.revise(self, text: [u8], shift: Minute) -> List<u8> {
 // Each line keeps its line ending. This is `split_inclusive`, with a claim that nothing is lost.
 fn split_lines(contents: [u8]) -> List<List<u8>> {
   claim result.join("") == contents
-  claim result == lines_of(contents)
+  claim result == lines_of(contents) and are_whole_lines(result)
 
+  proof lines_are_whole(contents)
   var lines = List<List<u8>>(), start = 0
   while start < contents.size {
     invariant lines + lines_of(contents[start..]) == lines_of(contents)

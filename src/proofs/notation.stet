@@ -197,7 +197,7 @@ proof fn list_is_plain(word: [u8]) {
   if end < word.size { list_is_plain(word[end + 1..]) }
 }
 
-proof fn days_are_plain(word: [u8]) {
+pub proof fn days_are_plain(word: [u8]) {
   require is_days(word)
   claim grammar.is_plain_word(word)
 
@@ -224,7 +224,7 @@ proof fn seconds_are_plain(text: [u8], at: Int) {
   if at < text.size { seconds_are_plain(text, text.skip(at, digits) + 1) }
 }
 
-proof fn start_is_plain(word: [u8]) {
+pub proof fn start_is_plain(word: [u8]) {
   require repeat_of(word) is not none
   claim grammar.is_plain_word(word)
 

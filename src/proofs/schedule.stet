@@ -1,4 +1,5 @@
-// Why the lines and words that the code finds are those of layout.stet.
+// Why the lines and words that the code finds are those of layout.stet, and why a revised file
+// splits into the same ones.
 part of schedule
 
 proof fn word_from(text: [u8], from: Int) {
@@ -86,4 +87,124 @@ proof fn later_words_move_the_line(line: [u8], days: [u8], start: [u8], shift: M
   if job_in(line) is some(found) {
     prove job_in(moved) == JobLine { days, start, length: found.length }
   }
+}
+
+spec fn is_whole_line(line: [u8], is_last: Bool) -> Bool {
+  line.size > 0
+    and (every at in 0..line.size - 1 { line[at] != '\n' })
+    and (is_last or line[line.size - 1] == '\n')
+}
+
+spec fn are_whole_lines(lines: [[u8]]) -> Bool {
+  every at, line in lines { is_whole_line(line, at == lines.size - 1) }
+}
+
+proof fn lines_are_whole(contents: [u8]) {
+  decreases contents.size
+  claim are_whole_lines(lines_of(contents))
+
+  if contents.size > 0 {
+    lines_are_whole(contents[min(contents.find_or_end('\n') + 1, contents.size)..])
+  }
+}
+
+proof fn whole_lines_split_back(lines: [[u8]]) {
+  require are_whole_lines(lines)
+  decreases lines.size
+  claim lines_of(lines.join("")) == lines
+
+  if lines.size > 0 {
+    whole_lines_split_back(lines[1..])
+    join_from_the_front(lines)
+    contents = lines.join("")
+    prove is_whole_line(lines[0], lines.size == 1)
+    prove min(contents.find_or_end('\n') + 1, contents.size) == lines[0].size
+    prove contents[lines[0].size..] == lines[1..].join("")
+  }
+}
+
+proof fn join_from_the_front(lines: [[u8]]) {
+  require lines.size > 0
+  claim lines.join("") == lines[0] + lines[1..].join("")
+
+  if lines.size > 1 { join_from_the_front(lines[..lines.size - 1]) }
+}
+
+proof fn moved_line_is_whole(line: [u8], moved: [u8], shift: Minute, is_last: Bool) {
+  require is_whole_line(line, is_last), has_words(line, 3), is_moved_line(line, moved, shift)
+  claim is_whole_line(moved, is_last)
+
+  first = nth_word(line, 0)
+  second = nth_word(line, 1)
+  lead = line[..layout.mark_size(line)] + first.gap
+  prove nth_word(line, 2).text.size > 0
+  prove second.rest.size > 0
+  prove line == lead + first.text + second.gap + second.text + second.rest
+  if job_in(moved) is some(found) {
+    notation.days_are_plain(found.days)
+    notation.start_is_plain(found.start)
+    new_word_keeps_a_line_whole(lead, first.text, found.days, first.rest, is_last)
+    new_word_keeps_a_line_whole(
+      lead + found.days + second.gap,
+      second.text,
+      found.start,
+      second.rest,
+      is_last,
+    )
+  }
+}
+
+proof fn new_word_keeps_a_line_whole(
+  lead: [u8],
+  word: [u8],
+  new_word: [u8],
+  rest: [u8],
+  is_last: Bool,
+) {
+  require is_whole_line(lead + word + rest, is_last), rest.size > 0, grammar.is_plain_word(new_word)
+  claim is_whole_line(lead + new_word + rest, is_last)
+
+  line = lead + word + rest
+  prove every at, byte in lead { byte == line[at] }
+  prove every at, byte in rest { byte == line[lead.size + word.size + at] }
+}
+
+proof fn revision_splits_back(schedule: Schedule, shifts: [Minute], lines: [[u8]]) {
+  require schedule.is_revision(shifts, lines)
+  claim lines_of(lines.join("")) == lines
+
+  prove every index, entry in schedule.entries {
+    if shifts[index] != 0 {
+      is_whole_line(lines[entry.line], entry.line == lines.size - 1)
+    }
+  } by {
+    moved_line_is_whole(
+      schedule.lines[entry.line],
+      lines[entry.line],
+      shifts[index],
+      entry.line == lines.size - 1,
+    )
+  }
+
+  whole_lines_split_back(lines)
+}
+
+proof fn revision_keeps_job_positions(schedule: Schedule, shifts: [Minute], lines: [[u8]]) {
+  require schedule.is_revision(shifts, lines)
+  claim job_positions(lines) == job_positions(schedule.lines)
+
+  prove every at, line in schedule.lines { (job_in(lines[at]) is none) == (job_in(line) is none) }
+
+  same_filter(
+    lines.size,
+    at => lines.get(at) is some(line) and job_in(line) is not none,
+    at => schedule.lines.get(at) is some(line) and job_in(line) is not none,
+  )
+}
+
+proof fn same_filter(end: Int, f: fn(Int) -> Bool, g: fn(Int) -> Bool) {
+  require every at in 0..end { f(at) == g(at) }
+  claim range_list(0, end).filter(f) == range_list(0, end).filter(g)
+
+  if end > 0 { same_filter(end - 1, f, g) }
 }
