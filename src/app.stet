@@ -1,8 +1,10 @@
 // The state of the interface, and what the user can do to it. It knows nothing about the screen.
 import io
 import ./advice { Suggestion }
-import ./plan { Plan }
-import ./schedule { Schedule }
+import ./layout
+import ./plan { Plan, load_at }
+import ./schedule { Schedule, revision_has_the_moved_jobs }
+import ./score
 import ./storage
 import ./week { Hour, Minute, hours_per_week, minutes_per_hour, wrap }
 
@@ -37,11 +39,25 @@ pub type App {
   pub readonly reply: Reply = :nothing,
   pub dialog: Dialog? = none,
 }
+  claim @schedule.has_jobs(@plan.jobs)
+  claim if @picked is some(index) { index < @plan.jobs.size }
+  // An offer is always for the picked job, and for the week as it is now.
+  claim if @reply is :offer(index, suggestion) {
+    @picked == index and index < @plan.jobs.size and advice.suggest(@plan, index) == suggestion
+  }
 
 // The cursor starts on the worst pileup.
 pub fn App.new(take path: Path, contents: [u8]) -> App {
+  claim layout.describes(contents, result.plan.jobs)
+
   schedule = Schedule.parse(contents)
   plan = Plan.new(schedule.jobs())
+  proof revision_has_the_moved_jobs(
+    schedule,
+    plan.jobs,
+    plan.jobs.map(each => each.shift),
+    contents,
+  )
   App {
     path,
     reply: opening_reply(schedule),
@@ -67,6 +83,30 @@ fn opening_reply(schedule: Schedule) -> Reply {
 }
 
 pub fn App.perform(edit self, command: Command) {
+  // Only a nudge, an undo or an accepted offer changes the week, and each does just what it says.
+  claim match command {
+    :nudge(minutes) if old @picked is some(index) =>
+      @plan.is_after_move(old @plan, index, wrap(minutes))
+    :accept if old @reply is :offer(index, suggestion) =>
+      @plan.is_after_move(old @plan, index, suggestion.later_by)
+    :undo => @plan.is_after_undo(old @plan)
+    else => @plan == old @plan
+  }
+
+  // Whatever came before it, Enter never raises the week's peak, and it gives the peak that was
+  // offered.
+  claim if command is :accept { @plan.peak() <= (old @plan).peak() }
+  claim if command is :accept and old @reply is :offer(_, suggestion) {
+    @plan.peak() == suggestion.peak
+  }
+
+  // There's an offer exactly when one was just asked for, and some move would help the picked job.
+  claim (@reply is :offer(_, _))
+    == (command is :suggest
+      and old @picked is some(index)
+      and score.can_be_helped(@plan.jobs, index))
+  claim command is :pick_next | :pick_previous | :undo or @picked == old @picked
+
   last_reply = replace(edit @reply, :nothing)
   match command {
     :look(hours) => @cursor = (@cursor + hours).floor_mod(hours_per_week)
@@ -131,6 +171,8 @@ fn App.look_at_next_peak(edit self) {
 
 // Picks the job that follows the picked one in this list, or else its first.
 fn App.pick(edit self, listed: [Size]) {
+  proved require @reply is :nothing, every index in listed { index < @plan.jobs.size }
+
   if listed.is_empty() {
     @reply = :warning("Nothing runs in this hour. Move to a busier cell to pick a job.")
     return
@@ -141,6 +183,8 @@ fn App.pick(edit self, listed: [Size]) {
 }
 
 fn App.nudge(edit self, minutes: Int) {
+  proved require @reply is :nothing
+
   index = @picked else return @ask_for_a_pick()
   @plan.move(index, wrap(minutes))
 }
@@ -157,6 +201,8 @@ fn App.suggest(edit self) {
 fn App.ask_for_a_pick(edit self) { @reply = :warning("Pick a job first, with Tab.") }
 
 fn App.undo(edit self) {
+  proved require @reply is :nothing
+
   index = @plan.undo() else {
     @reply = :warning("There's nothing to undo.")
     return

@@ -60,6 +60,7 @@ pub fn Plan.peak_between(self, first: Minute, end: Int) -> Int {
 // The positions of the jobs behind one cell of the grid.
 pub fn Plan.jobs_in(self, hour: Hour) -> List<Size> {
   claim every index, each in @jobs { result.has(index) == each.runs_in(hour) }
+  claim every index in result { index < @jobs.size }
 
   var found = List<Size>()
   for index, each in @jobs {
@@ -69,18 +70,32 @@ pub fn Plan.jobs_in(self, hour: Hour) -> List<Size> {
   found
 }
 
+pub spec fn Plan.is_after_move(self, before: Plan, index: Size, later_by: Minute) -> Bool {
+  index < before.jobs.size
+    and @jobs == before.jobs.with_item_at(index, before.jobs[index].moved(later_by))
+    and @history == before.history + [Step { index, shift_before: before.jobs[index].shift }]
+}
+
 pub fn Plan.move(edit self, index: Size, later_by: Minute) {
   require index < @jobs.size
-  claim @jobs == (old @jobs).with_item_at(index, (old @jobs)[index].moved(later_by))
-  claim @history == old @history + [Step { index, shift_before: (old @jobs)[index].shift }]
+  claim @is_after_move(old self, index, later_by)
 
   @history.push(Step { index, shift_before: @jobs[index].shift })
   @replace_job(index, @jobs[index].moved(later_by))
 }
 
+pub spec fn Plan.is_after_undo(self, before: Plan) -> Bool {
+  step = before.history.last() else return self == before
+  @jobs == before.jobs.with_item_at(step.index, Job {
+    ..before.jobs[step.index],
+    shift: step.shift_before,
+  }) and @history + [step] == before.history
+}
+
 // Takes back the latest move. Returns which job that had moved, or none if there are no moves left.
 pub fn Plan.undo(edit self) -> Size? {
   claim (result is none) == (old @history).is_empty()
+  claim @is_after_undo(old self)
 
   step = try @history.pop()
   @replace_job(step.index, Job { ..@jobs[step.index], shift: step.shift_before })
