@@ -2,7 +2,7 @@
 import io
 import ./advice { Suggestion }
 import ./layout
-import ./plan { Plan, load_at }
+import ./plan { Plan }
 import ./schedule { Schedule, revision_has_the_moved_jobs }
 import ./score
 import ./storage
@@ -24,14 +24,17 @@ pub type Reply = nothing | note(Text) | warning(Text) | offer(index: Size, Sugge
 
 pub type Dialog = help | unreadable_lines | quit
 
+// Bytes that were read from the file or written to it, and the shift that each job has in them.
+data FileVersion { contents: Frozen<List<u8>>, shifts: List<Minute> }
+
 pub type App {
   pub readonly path: Path,
   pub readonly schedule: Frozen<Schedule>,
   // Its jobs are in the order of the schedule's entries.
   pub readonly plan: Plan,
-  // What the file may hold, as each job's shift: the version that was last saved, and those of any
-  // later saves that failed but may have replaced it. The schedule itself stays as it was opened.
-  file_versions: List<List<Minute>>,
+  // What the file may hold: the version that was opened or last saved, and those of any later saves
+  // that failed but may have replaced it. The schedule itself stays as it was opened.
+  file_versions: List<FileVersion>,
   pub readonly opening_peak: Int,
   pub readonly cursor: Hour,
   // A job stays picked when it leaves the cursor's cell, so that it can be nudged further.
@@ -40,6 +43,15 @@ pub type App {
   pub dialog: Dialog? = none,
 }
   claim @schedule.has_jobs(@plan.jobs)
+  // Each version is the file that was opened, with just its shifts applied.
+  claim @file_versions.size > 0
+  claim every version in @file_versions {
+    @schedule.is_revision(version.shifts, layout.lines_of(version.contents))
+  }
+  claim every method {
+    identical(@path, old @path) and identical(@schedule, old @schedule)
+  }
+  claim every method except [save] { @file_versions == old @file_versions }
   claim if @picked is some(index) { index < @plan.jobs.size }
   // An offer is always for the picked job, and for the week as it is now.
   claim if @reply is :offer(index, suggestion) {
@@ -49,6 +61,8 @@ pub type App {
 // The cursor starts on the worst pileup.
 pub fn App.new(take path: Path, contents: [u8]) -> App {
   claim layout.describes(contents, result.plan.jobs)
+  claim result.schedule.lines == layout.lines_of(contents)
+  claim result.file_versions.size == 1 and result.file_versions[0].contents == contents
 
   schedule = Schedule.parse(contents)
   plan = Plan.new(schedule.jobs())
@@ -62,7 +76,7 @@ pub fn App.new(take path: Path, contents: [u8]) -> App {
     path,
     reply: opening_reply(schedule),
     schedule: Frozen.of(schedule),
-    file_versions: [plan.shifts()],
+    file_versions: [FileVersion { contents: Frozen.of(copy contents), shifts: plan.shifts() }],
     opening_peak: plan.peak(),
     cursor: plan.peak_minute() / minutes_per_hour,
     plan,
@@ -122,35 +136,98 @@ pub fn App.perform(edit self, command: Command) {
 
 // The jobs whose time the file isn't known to have.
 pub fn App.unsaved(self) -> List<Size> {
+  claim every index in result { index < @plan.jobs.size }
+  claim every index, each in @plan.jobs {
+    result.has(index) == any version in @file_versions { version.shifts[index] != each.shift }
+  }
+
+  // A job counts as saved only if the file's text gives it the runs that it has here.
+  claim every version in @file_versions {
+    every index, each in @plan.jobs {
+      result.has(index) or layout.has_job(version.contents, index, each)
+    }
+  } by {
+    revision_has_the_moved_jobs(@schedule, @plan.jobs, version.shifts, version.contents)
+  }
+
   var indexes = List<Size>()
   for index, each in @plan.jobs {
-    if @file_versions.any(shifts => shifts[index] != each.shift) { indexes.push(index) }
+    if @file_versions.any(version => version.shifts[index] != each.shift) { indexes.push(index) }
   }
 
   indexes
 }
 
 pub fn App.save(edit self) {
-  count = @unsaved().size
-  if count == 0 {
+  spec current = (old @plan).jobs.map(each => each.shift)
+
+  // What's written has this week, and differs from the file that was opened only in the moved
+  // times.
+  claim before storage.save(path, _, written) {
+    path == old @path
+      and layout.describes(written, old @plan.jobs)
+      and (old @schedule).is_revision(current, layout.lines_of(written))
+  }
+
+  // It may only replace what this program has read or written.
+  claim before storage.save(_, replaceable, _) {
+    every contents in replaceable {
+      any version in old @file_versions { version.contents == contents }
+    }
+  }
+
+  // It writes exactly when something is unsaved.
+  claim (storage.save called) == any version in old @file_versions { version.shifts != current }
+
+  // The earlier versions are forgotten only if that succeeds.
+  claim if storage.save returned _ {
+    @file_versions.size == 1
+      and (any storage.save(_, _, written) returned _ { written == @file_versions[0].contents })
+      and @file_versions[0].shifts == current
+  }
+
+  claim storage.save returned _ or (old @file_versions).is_prefix_of(@file_versions)
+
+  // After an error from the disk, the new version is remembered too, unless the file is seen not to
+  // have it.
+  claim if storage.save failed io.Error and not storage.may_hold returned false {
+    any version in @file_versions { version.shifts == current }
+  }
+
+  claim @plan == old @plan and @reply is not :offer(_, _)
+
+  unsaved = @unsaved()
+  if unsaved.is_empty() {
     @reply = :note("There's nothing to save.")
     return
   }
 
+  prove unsaved.has(unsaved[0])
+  prove any version in @file_versions { version.shifts[unsaved[0]] != current[unsaved[0]] }
+
   shifts = @plan.shifts()
-  revised = @schedule.revised(shifts)
-  storage.save(@path, @file_versions.map(version => @schedule.revised(version)), revised) catch e {
+  prove shifts == current
+  revised = FileVersion { contents: Frozen.of(@schedule.revised(shifts)), shifts }
+  proof revision_has_the_moved_jobs(@schedule, @plan.jobs, revised.shifts, revised.contents)
+  storage.save(
+    @path,
+    @file_versions.map(version => copy version.contents[..]),
+    revised.contents,
+  ) catch e {
     @reply = :warning(match e {
       storage.ChangedByOthers(_) => "Not saved: something else has changed the file."
       io.Error(error) => "Not saved: {error.unquoted()}"
     })
 
-    if e is io.Error(_) and storage.may_hold(@path, revised) { @file_versions.push_unique(shifts) }
+    if e is io.Error(_) and storage.may_hold(@path, revised.contents) {
+      @file_versions.push_unique(revised)
+    }
+
     return
   }
 
-  @file_versions = [shifts]
-  @reply = :note("Saved the new times of {count.with_noun("job", "jobs")}.")
+  @file_versions = [revised]
+  @reply = :note("Saved the new times of {unsaved.size.with_noun("job", "jobs")}.")
 }
 
 // The job's days and start as a save would write them, if it were `later_by` later than it is now.
