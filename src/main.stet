@@ -8,7 +8,12 @@ import system
 import terminal
 import extra/term_ui as ui
 import ./app { App }
+import ./storage
 import ./view
+
+// Nothing but App.save writes a file, and it does so only through storage.save.
+claim never uses files except [files.read, storage.save]
+claim never uses storage.save except [App.save]
 
 // Shows a week of recurring jobs as a heat grid, and lets you move them to flatten the pileups.
 // Each line of FILE is DAYS START DURATION NAME, as in: mon-fri 02:00 45m backup

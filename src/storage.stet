@@ -9,7 +9,17 @@ const longest_wait = 2s
 // Replaces the file in one step, as long as it still holds one of the `expected` versions, or holds
 // `revised` already. A save that fails only at its last sync has still replaced the file.
 pub fn save(path: Path, expected: [List<u8>], revised: [u8]) {
+  claim never uses files except [io.update]
+  claim before io.update(target, _, _, _) { target == path }
+  claim if succeeds { io.update returned _ }
+
   io.update(path, wait: longest_wait, contents => {
+    // Someone else's edit is never replaced, and a file that they removed isn't brought back.
+    claim succeeds
+      == (contents is some(found)
+        and (found == revised or any version in expected { version == found }))
+    claim if succeeds { result == revised }
+
     current = contents else fail ChangedByOthers {}
     if current != revised and not expected.any(version => version == current) {
       fail ChangedByOthers {}
@@ -21,6 +31,9 @@ pub fn save(path: Path, expected: [List<u8>], revised: [u8]) {
 
 // A file that can't be read may hold anything.
 pub fn may_hold(path: Path, contents: [u8]) -> Bool {
+  claim never uses files except [files.read]
+  claim result or any io.read(from, _) returned found { from == path and found != contents }
+
   current = io.read(path) catch _ { return true }
   current == contents
 }
