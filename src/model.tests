@@ -1,0 +1,180 @@
+// A slow, plain heatgrid, written from README.md and NOTES.md. It calls none of the program's code.
+
+type Day = Int where 0 <= it < 7
+type NightMinute = Int where -90 <= it <= 150
+type Repeats = Int where 0 <= it <= 2
+type Minutes = Int where 1 <= it <= 100
+
+// Jobs start around midnight, so that they often meet, and cross into another day or week.
+pub data Job {
+  first_day: Day,
+  more_days: Day,
+  after_midnight: NightMinute,
+  repeats: Repeats = 0,
+  interval: Minutes = 1,
+  length: Minutes,
+}
+
+const days: [Str; 7] = ["Mon", "Tue", "Wed", "Thu", "Fri", "Sat", "Sun"]
+
+pub fn day_name(minute: Int) -> Str { days[minute.floor_mod(10080) / 1440] }
+
+pub fn clock(minute: Int) -> Text {
+  "{(minute.floor_mod(1440) / 60).zero_pad(2)}:{minute.floor_mod(60).zero_pad(2)}"
+}
+
+pub fn Job.times(self, shift: Int) -> Text {
+  first = @first_day * 1440 + @after_midnight + shift
+  days_word = match @more_days {
+    0 => "{day_name(first)}"
+    6 => "daily"
+    else => "{day_name(first)}-{day_name(first + @more_days * 1440)}"
+  }
+
+  repeat = if @repeats == 0 { "" } else { "-{clock(first + @repeats * @interval)}/{@interval}m" }
+  "{days_word} {clock(first)}{repeat}"
+}
+
+// Each minute of each run.
+fn Job.minutes(self, shift: Int) -> List<Int> {
+  var minutes = List<Int>()
+  for day in @first_day..=@first_day + @more_days {
+    for repeat in 0..=@repeats {
+      start = day * 1440 + @after_midnight + repeat * @interval + shift
+      for minute in start..start + @length { minutes.push(minute.floor_mod(10080)) }
+    }
+  }
+
+  minutes
+}
+
+pub table Key   | typed: Str | hours: Int | minutes: Int {
+  pick_next     | "\t"       | 0          | 0
+  hour_earlier  | "<"        | 0          | -60
+  suggest       | "b"        | 0          | 0
+  accept        | "\r"       | 0          | 0
+  save          | "s"        | 0          | 0
+  undo          | "u"        | 0          | 0
+  pick_previous | "k"        | 0          | 0
+  hour_later    | ">"        | 0          | 60
+  five_earlier  | ","        | 0          | -5
+  five_later    | "."        | 0          | 5
+  one_earlier   | "["        | 0          | -1
+  one_later     | "]"        | 0          | 1
+  up            | "\x1b[A"   | -24        | 0
+  down          | "\x1b[B"   | 24         | 0
+  right         | "\x1b[C"   | 1          | 0
+  left          | "\x1b[D"   | -1         | 0
+  next_peak     | "p"        | 0          | 0
+}
+
+pub data Week {
+  jobs: List<Job>,
+  shifts: List<Int>,
+  saved_shifts: List<Int>,
+  // Which job each move was of, and all the shifts before it.
+  past: List<(Int, List<Int>)> = [],
+  opening_peak: Int = 0,
+  cursor: Int = 0,
+  picked: Int? = none,
+}
+
+pub fn Week.new(jobs: [Job]) -> Week {
+  var week = Week { jobs, shifts: jobs.map(_ => 0), saved_shifts: jobs.map(_ => 0) }
+  counts = week.hour_counts()
+  week.opening_peak = largest(counts)
+  week.cursor = counts.find(week.opening_peak) else panic("the peak is reached")
+  week
+}
+
+pub fn largest(counts: [Int]) -> Int { counts.max() else panic("there are no counts") }
+
+pub fn Week.load(self) -> List<Int> {
+  var load = List.filled(10080, 0)
+  for index, job in @jobs {
+    for minute in job.minutes(@shifts[index]) { load[minute] += 1 }
+  }
+
+  load
+}
+
+pub fn Week.hour_counts(self) -> List<Int> {
+  load = @load()
+  List.filled_by(168, hour => largest(load[hour * 60..hour * 60 + 60]))
+}
+
+pub fn Week.hours_of(self, index: Int) -> Set<Int> {
+  Set.of(@jobs[index].minutes(@shifts[index]).map(minute => minute / 60))
+}
+
+// The jobs behind the cursor's cell.
+pub fn Week.listed(self) -> List<Int> {
+  List.filled_by(@jobs.size, index => Int(index)).filter(index => @hours_of(index).has(@cursor))
+}
+
+pub fn Week.file(self) -> Text {
+  var text = "# Mon 00:00\n"
+  for index, job in @jobs {
+    text.add(" {job.times(@saved_shifts[index])}\t{job.length}m job{index} # {job.times(0)}\r\n")
+  }
+
+  text + "Mon 00:00 unreadable"
+}
+
+// `offered` is the move that the screen is offering, if there is one.
+pub fn Week.press(edit self, key: Key, offered: Int?) {
+  @cursor = (@cursor + key.hours).floor_mod(168)
+  match key {
+    :pick_next => @pick(@listed())
+    :pick_previous => @pick(@listed().reversed())
+    :accept => if offered is some(minutes) { @move(minutes) }
+    :save => @saved_shifts = @shifts
+    :undo => if @past.pop() is some((index, shifts)) {
+      @picked = index
+      @shifts = shifts
+    }
+    :next_peak => {
+      counts = @hour_counts()
+      @cursor = (@cursor + 1) % 168
+      while counts[@cursor] < largest(counts) { @cursor = (@cursor + 1) % 168 }
+    }
+    else => if key.minutes != 0 { @move(key.minutes) }
+  }
+}
+
+fn Week.pick(edit self, listed: [Int]) {
+  if listed.is_empty() { return }
+
+  position = listed.find_where(index => @picked == index) else listed.size - 1
+  @picked = listed[(position + 1) % listed.size]
+}
+
+fn Week.move(edit self, minutes: Int) {
+  index = @picked else return
+  @past.push((index, @shifts))
+  @shifts[index] = (@shifts[index] + minutes).floor_mod(10080)
+}
+
+// The terminal's numbers for the background and the text, from dark blue to red.
+const shades: [(u8, u8); 8] = [
+  (17, 110),
+  (24, 231),
+  (30, 231),
+  (71, 16),
+  (184, 16),
+  (214, 16),
+  (202, 16),
+  (160, 231),
+]
+
+pub fn Week.colors(self, count: Int) -> (u8, u8) {
+  if count == 0 { return (234, 240) }
+
+  // The shades are spread evenly from one job to red, and a count gets the first that reaches it.
+  red = max(@opening_peak, 4)
+  for step, shade in shades {
+    if 7 + step * (red - 1) >= 7 * count { return shade }
+  }
+
+  (201, 16)
+}

@@ -1,0 +1,208 @@
+// Types keys into the view and into a plain model, and compares the screen and the file after each.
+import system { FakeDisk }
+import extra/term_ui as ui
+import extra/tui { Color, Frame, Style }
+import ./app { App }
+import ./model { Job, Key, Week }
+import ./view
+
+with Fs, Disk, FileInfo, FileControl = FakeDisk.new()
+
+table Layout | columns: Int | rows: Int | margin: Int | rows_per_day: Int {
+  usual      | 80           | 24        | 8           | 1
+  large      | 140          | 42        | 8           | 3
+  narrow     | 52           | 24        | 4           | 1
+}
+
+data Cell { number: Text, background: Color, color: Color, is_cursor: Bool, is_marked: Bool }
+
+// Reads the 168 cells off the screen, where they start below the header and the hours.
+fn drawn_cells(frame: Frame, layout: Layout) -> List<Cell> {
+  rows = frame.runs()
+    .map(row => row.flat_map(run => run.text.char_list().map(letter => (letter, run.style))))
+  List.filled_by(168, hour => {
+    room = layout.columns - layout.margin
+    left = layout.margin + hour % 24 * room / 24
+    right = layout.margin + (hour % 24 + 1) * room / 24
+    top = 2 + hour / 24 * layout.rows_per_day
+    read_cell(rows[top..top + layout.rows_per_day].flat_map(row => copy row[left..right]))
+  })
+}
+
+fn read_cell(letters: [(Char, Style)]) -> Cell {
+  style = letters[0].1
+  var text = ""
+  for (letter, letter_style) in letters {
+    expect letter_style == style
+    text.push_char(letter)
+  }
+
+  Cell {
+    number: text.replace("•", "").trim_chars(decoration),
+    background: style.background,
+    color: style.color,
+    is_cursor: text.contains("[") or style.reverse,
+    is_marked: text.contains("•") or style.underline,
+  }
+}
+
+const decoration = ascii_set(" []")
+
+fn check_grid(frame: Frame, layout: Layout, week: Week) {
+  counts = week.hour_counts()
+  marked = if week.picked is some(index) { week.hours_of(index) } else { Set<Int>() }
+  for hour, cell in drawn_cells(frame, layout) {
+    (background, color) = week.colors(counts[hour])
+    expected = Cell {
+      number: if counts[hour] == 0 { "·" } else { "{counts[hour]}" },
+      background: :numbered(background),
+      color: :numbered(color),
+      is_cursor: hour == week.cursor,
+      is_marked: hour != week.cursor and marked.has(hour),
+    }
+
+    expect (hour, cell) == (hour, expected)
+  }
+}
+
+fn check_header(header: Str, week: Week) {
+  load = week.load()
+  peak = model.largest(load)
+  minute = load.find(peak) else panic("the peak is reached")
+  expect header.contains(" Peak {peak} at {model.day_name(minute)} {model.clock(minute)}")
+
+  unsaved = List
+    .filled_by(week.jobs.size, at => week.shifts[at] != week.saved_shifts[at])
+    .count(differs => differs)
+  expect if unsaved == 0 {
+    not header.contains("unsaved")
+  } else {
+    header.contains(" {unsaved} unsaved")
+  }
+}
+
+fn check_hour(screen: Str, layout: Layout, week: Week) {
+  panel = screen.lines().filter(line => line.starts_with("│")).join("\n")
+  listed = week.listed()
+  for index in 0..week.jobs.size { expect panel.contains("job{index}") == listed.has(index) }
+  if listed.is_empty() { return }
+
+  load = week.load()
+  minutes = load[week.cursor * 60..week.cursor * 60 + 60]
+  var timeline = ""
+  for column in minutes.chunks(if layout is :large { 1 } else { 2 }) {
+    count = model.largest(column)
+    timeline.add(if count == 0 { "·" } else if count > 9 { "+" } else { "{count}" })
+  }
+
+  expect panel.contains("at once {timeline}")
+  expect screen.contains("at most {model.largest(minutes)} at once")
+}
+
+// Reads the minutes from a line such as "Better: daily 01:50 (1h10m earlier)."
+fn drawn_offer(screen: Str) -> Int? {
+  offer = try screen.cut_text("Better: ").1
+  (amount, direction) = (try offer.cut('(').1).cut(')').0.cut(' ')
+  var minutes = 0, rest = amount
+  for (unit, size) in [("d", 1440), ("h", 60), ("m", 1)] {
+    (number, some(after)) = rest.cut_text(unit) else continue
+    minutes += size * (number.to_int() else panic("can't read {offer}"))
+    rest = after
+  }
+
+  if direction == "later" { minutes } else { -minutes }
+}
+
+type Program { app: App, session: ui.Session }
+
+fn Program.open(layout: Layout) -> Program {
+  Program {
+    app: App.new("jobs", Fs.files["jobs"]),
+    session: ui.Session.new((layout.columns, layout.rows)),
+  }
+}
+
+fn Program.frame_after(edit self, keys: Str) -> Frame {
+  @session.send_keys(keys)
+  @session.render((edit provider) => with ui.View = edit provider { view.show(edit @app) })
+}
+
+fn check_screen(frame: Frame, layout: Layout, week: Week) {
+  screen = frame.text()
+  check_grid(frame, layout, week)
+  check_header(screen.lines()[0], week)
+  check_hour(screen, layout, week)
+  index = week.picked else return
+  expect screen.contains("• job{index}  {week.jobs[index].times(week.shifts[index])} for")
+  if drawn_offer(screen) is some(minutes) {
+    expect screen.contains("Better: {week.jobs[index].times(week.shifts[index] + minutes)} (")
+  }
+}
+
+// Returns the model as it ends up.
+fn play(jobs: [Job], keys: [Key], layout: Layout) -> Week {
+  var week = Week.new(jobs)
+  Fs.files["jobs"] = week.file().into_bytes()
+  var program = Program.open(layout)
+  var frame = program.frame_after("")
+  check_screen(frame, layout, week)
+
+  for key in keys {
+    week.press(key, drawn_offer(frame.text()))
+    frame = program.frame_after(key.typed)
+    check_screen(frame, layout, week)
+    expect key is :suggest or drawn_offer(frame.text()) is none
+    expect Fs.files["jobs"] == week.file()
+
+    // Only the numbers are compared, since the colors follow the peak that a file opens with.
+    if key is :save {
+      var reopened = Program.open(layout)
+      expect drawn_cells(reopened.frame_after(""), layout).map(cell => cell.number)
+        == drawn_cells(frame, layout).map(cell => cell.number)
+    }
+  }
+
+  week
+}
+
+type Jobs = List<Job> where 1 <= it.size <= 5
+
+// Drawn keys would seldom ask for an offer and then take it, so that's a step of its own.
+type Step = press(Key) | take_an_offer
+type Steps = List<Step> where it.size <= 16
+
+test "after each key, all 168 cells and the file are the model's" (
+  jobs: Jobs,
+  steps: Steps,
+  layout: Layout,
+) {
+  set_time_limit(120s)
+  var keys: List<Key> = [:pick_next]
+  for step in steps {
+    match step {
+      :press(key) => keys.push(key)
+      :take_an_offer => keys.extend([:suggest, :accept])
+    }
+  }
+
+  keys.push(:save)
+  _ = play(jobs, keys, layout)
+}
+
+test "every key, on a week that has every shade and jobs that cross its end" {
+  set_time_limit(120s)
+  jobs = [
+    Job { first_day: 0, more_days: 6, after_midnight: 0, length: 70 },
+    Job { first_day: 0, more_days: 4, after_midnight: 10, repeats: 2, interval: 20, length: 80 },
+    Job { first_day: 6, more_days: 3, after_midnight: -20, repeats: 2, interval: 15, length: 90 },
+    Job { first_day: 2, more_days: 3, after_midnight: 30, repeats: 1, interval: 5, length: 25 },
+  ]
+  week = play(jobs, copy Key.all[..] + Key.all.reversed(), each(Layout.all))
+  expect Set.of(Week.new(jobs).hour_counts().map(count => week.colors(count))).size >= 8
+}
+
+test "a nudge that makes a pileup worse than red turns it magenta" {
+  triple = Job { first_day: 0, more_days: 0, after_midnight: 0, repeats: 2, length: 10 }
+  week = play([triple, Job { ..triple, after_midnight: 60 }], [:pick_next, :hour_later], :usual)
+  expect week.colors(week.hour_counts()[1]).0 == 201
+}
