@@ -35,17 +35,20 @@ pub fn Job.times(self, shift: Int) -> Text {
   "{days_word} {clock(first)}{repeat}"
 }
 
-// Each minute of each run.
-fn Job.minutes(self, shift: Int) -> List<Int> {
-  var minutes = List<Int>()
+pub fn Job.starts(self, shift: Int) -> List<Int> {
+  var starts = List<Int>()
   for day in @first_day..=@first_day + @more_days {
     for repeat in 0..=@repeats {
-      start = day * 1440 + @after_midnight + repeat * @interval + shift
-      for minute in start..start + @length { minutes.push(minute.floor_mod(10080)) }
+      starts.push((day * 1440 + @after_midnight + repeat * @interval + shift).floor_mod(10080))
     }
   }
 
-  minutes
+  starts
+}
+
+// Each minute of each run.
+pub fn Job.minutes(self, shift: Int) -> List<Int> {
+  @starts(shift).flat_map(start => List.filled_by(@length, elapsed => (start + elapsed) % 10080))
 }
 
 pub table Key   | typed: Str | hours: Int | minutes: Int {

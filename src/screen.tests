@@ -16,10 +16,24 @@ table Layout | columns: Int | rows: Int | margin: Int | rows_per_day: Int {
 
 data Cell { number: Text, background: Color, color: Color, is_cursor: Bool, is_marked: Bool }
 
+fn letters_of(row: [tui.Run]) -> List<(Char, Style)> {
+  row.flat_map(run => run.text.char_list().map(letter => (letter, run.style)))
+}
+
+// The rest of the first row that has this label.
+fn letters_after(frame: Frame, label: Str) -> List<(Char, Style)> {
+  screen = frame.text()
+  for row, line in screen.lines() {
+    (before, some(_)) = line.cut_text(label) else continue
+    return copy letters_of(frame.runs()[row])[before.char_count() + label.char_count()..]
+  }
+
+  panic("no {label} in {screen}")
+}
+
 // Reads the 168 cells off the screen, where they start below the header and the hours.
 fn drawn_cells(frame: Frame, layout: Layout) -> List<Cell> {
-  rows = frame.runs()
-    .map(row => row.flat_map(run => run.text.char_list().map(letter => (letter, run.style))))
+  rows = frame.runs().map(row => letters_of(row))
   List.filled_by(168, hour => {
     room = layout.columns - layout.margin
     left = layout.margin + hour % 24 * room / 24
@@ -81,22 +95,72 @@ fn check_header(header: Str, week: Week) {
   }
 }
 
-fn check_hour(screen: Str, layout: Layout, week: Week) {
-  panel = screen.lines().filter(line => line.starts_with("│")).join("\n")
+fn check_hour(frame: Frame, layout: Layout, week: Week) {
+  screen = frame.text()
+  panel = screen.lines().filter(line => line.starts_with("│"))
   listed = week.listed()
-  for index in 0..week.jobs.size { expect panel.contains("job{index}") == listed.has(index) }
+  step = if layout is :large { 1 } else { 2 }
+  for index in 0..week.jobs.size {
+    row = panel.first_where(line => line.contains("job{index}"))
+    expect (row is not none) == listed.has(index)
+    if row is some(text) {
+      expect text.contains(expected_bar(week, index, step))
+      if layout is not :narrow { expect text.contains(expected_runs(week, index)) }
+    }
+  }
+
   if listed.is_empty() { return }
 
   load = week.load()
   minutes = load[week.cursor * 60..week.cursor * 60 + 60]
-  var timeline = ""
-  for column in minutes.chunks(if layout is :large { 1 } else { 2 }) {
-    count = model.largest(column)
-    timeline.add(if count == 0 { "·" } else if count > 9 { "+" } else { "{count}" })
+  expect screen.contains("at most {model.largest(minutes)} at once")
+
+  timeline = letters_after(frame, "  at once ")
+  for column in 0..60 / step {
+    count = model.largest(minutes[column * step..(column + 1) * step])
+    (letter, style) = timeline[column]
+    expect "{letter}" == if count == 0 { "·" } else if count > 9 { "+" } else { "{count}" }
+    expect style.background == :numbered(week.colors(count).0)
+  }
+}
+
+fn expected_bar(week: Week, index: Int, step: Int) -> Text {
+  busy = Set.of(week.jobs[index].minutes(week.shifts[index]))
+  pieces: [Str; 4] = if week.picked == index { [" ", "▌", "▐", "█"] } else { [" ", "╸", "╺", "━"] }
+  var bar = ""
+  for column in 0..60 / step {
+    minute = week.cursor * 60 + column * step
+    bar.add(pieces[Int(busy.has(minute)) + 2 * Int(busy.has(minute + step - 1))])
   }
 
-  expect panel.contains("at once {timeline}")
-  expect screen.contains("at most {model.largest(minutes)} at once")
+  bar
+}
+
+// The earliest of the job's runs in the cursor's hour, and how many it has there.
+fn expected_runs(week: Week, index: Int) -> Text {
+  job = week.jobs[index]
+  this_week = job.starts(week.shifts[index])
+  starts = (this_week.map(start => start - 10080) + this_week).filter(
+    start => week.cursor * 60 - job.length < start < week.cursor * 60 + 60
+  )
+  first = starts.min() else panic("the job is listed")
+  count = if starts.size > 1 { "×{starts.size}" } else { "" }
+  "{model.day_name(first)} {model.clock(first)} {job.length}m {count} "
+}
+
+// Each shade is shown once, with the least count that has it.
+fn check_legend(frame: Frame, week: Week) {
+  red = max(week.opening_peak, 4)
+  var expected = List<(Char, Color)>()
+  for count in 0..=red + 1 {
+    if count > 0 and week.colors(count) == week.colors(count - 1) { continue }
+
+    label = if count > red { " more " } else { " {count} " }
+    for letter in label.chars { expected.push((letter, :numbered(week.colors(count).0))) }
+  }
+
+  drawn = letters_after(frame, "Most at once ").map(((letter, style)) => (letter, style.background))
+  expect drawn.filter(((_, background)) => background != :usual) == expected
 }
 
 // Reads the minutes from a line such as "Better: daily 01:50 (1h10m earlier)."
@@ -131,7 +195,9 @@ fn check_screen(frame: Frame, layout: Layout, week: Week) {
   screen = frame.text()
   check_grid(frame, layout, week)
   check_header(screen.lines()[0], week)
-  check_hour(screen, layout, week)
+  check_hour(frame, layout, week)
+  if layout is not :narrow { check_legend(frame, week) }
+
   index = week.picked else return
   expect screen.contains("• job{index}  {week.jobs[index].times(week.shifts[index])} for")
   if drawn_offer(screen) is some(minutes) {

@@ -43,6 +43,18 @@ test "the grid shows each hour's peak, and opens on the week's" {
   expect screen.contains("Sun  ·  ·  1  ·  · ")
 }
 
+test "the hours and the days are named beside their cells" {
+  screen = screen_after("")
+  hours = List.filled_by(24, hour => hour.zero_pad(2)).join(" ")
+  expect screen.lines()[1].trim_end() == "        {hours}"
+  expect screen.lines()[2..9].map(line => line[4..8]).join("") == "Mon Tue Wed Thu Fri Sat Sun "
+}
+
+test "a count that's too wide for its cell shows as +" {
+  (length, shown) = each((999, "999"), (1000, " + "))
+  expect screen_after("", "daily 00:00/1m {length}m a").contains("Tue {shown.repeat(23)}")
+}
+
 test "a busier cell is hotter" {
   expect background_of(frame_after(""), "[3]") == :numbered(214)
   expect background_of(frame_after(right), "[1]") == :numbered(17)
