@@ -1,4 +1,5 @@
 import system { FakeDisk }
+import tasks
 
 with Fs, Disk, FileInfo, FileControl = FakeDisk.new()
 
@@ -48,4 +49,50 @@ test "someone who puts back the file as it was opened has changed it" {
   app.perform(:nudge(5))
   app.save()
   expect app.unsaved() == [0] and Fs.files["jobs"] == backup
+}
+
+type FaultStep = Int where 0 <= it < 8
+type Action = later | earlier | undo | save | faulty_save(FaultStep)
+
+test "through any moves and failed saves, what counts as saved is in the file" (
+  actions: List<Action>,
+) {
+  Fs.files["jobs"] = copy backup.bytes
+  var app = App.new("jobs", backup)
+  app.perform(:pick_next)
+  for action in actions {
+    match action {
+      :later => app.perform(:nudge(1))
+      :earlier => app.perform(:nudge(-1))
+      :undo => app.perform(:undo)
+      :save => {
+        app.save()
+        expect app.unsaved().is_empty()
+      }
+      :faulty_save(step) => {
+        Fs.failing_changes = [step]
+        app.save()
+        Fs.failing_changes = []
+        expect (app.reply is :warning(_)) == not app.unsaved().is_empty()
+      }
+    }
+
+    if app.unsaved().is_empty() {
+      expect Fs.files["jobs"] == "{app.timing_text(0)} 30m backup\n"
+    }
+  }
+}
+
+test "of two operators who save at once, the one who loses keeps an unsaved move" {
+  Fs.files["jobs"] = copy backup.bytes
+  are_saved = simulate(only: [], () => tasks.map([5, 10], minutes => {
+    var app = App.new("jobs", backup)
+    app.perform(:pick_next)
+    app.perform(:nudge(minutes))
+    app.save()
+    app.unsaved().is_empty()
+  }))
+
+  expect are_saved[0] != are_saved[1]
+  expect Fs.files["jobs"] == backup.replace("02:00", if are_saved[0] { "02:05" } else { "02:10" })
 }

@@ -11,6 +11,11 @@ import ./app { App }
 import ./storage
 import ./view
 
+// The week is made from the file's own bytes, so the claims of App are about that file.
+claim before App.new(path, contents) {
+  last io.read(from, _) returned found and from == path and found == contents
+}
+
 // Nothing but App.save writes a file, and it does so only through storage.save.
 claim never uses files except [files.read, storage.save]
 claim never uses storage.save except [App.save]

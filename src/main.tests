@@ -88,3 +88,19 @@ test "it doesn't quit if the save fails" {
   Stdin.after(2s, "\x03")
   expect main() == 130 and Stdout.out.contains("Not saved")
 }
+
+test "q asks about a saved move that has been undone" {
+  run_as_written()
+  Stdin.after(1s, "j.suq")
+  Stdin.after(2s, "s")
+  expect main() == 0 and Stdout.out.contains("Save before you quit?")
+  expect Fs.files["jobs"] == nightly
+}
+
+test "bytes that aren't text, and other systems' line endings, survive a save" {
+  run_as_written()
+  rest = concat([" 5m caf", [0xe9], "\r\n# ", [0xff, 0], "\r\n\n", [0xc3]])
+  Fs.files["jobs"] = concat(["\u{feff}mon 02:00", rest])
+  Stdin.after(1s, "j.sq")
+  expect main() == 0 and Fs.files["jobs"] == concat(["\u{feff}mon 02:05", rest])
+}

@@ -187,6 +187,11 @@ test "an offer can't be accepted after another command" {
   expect screen_after("j]b{key}\r").lines()[..10] == screen_after("j]{key}").lines()[..10]
 }
 
+test "Enter doesn't take an offer that a dialog is covering" {
+  key = each("?", "e", "q")
+  expect screen_after("j]b{key}\r\x1b") == screen_after("j]b")
+}
+
 test "it says so if nothing helps" {
   expect screen_after("kb").contains("No other start time helps report.")
   expect screen_after("b").contains("Pick a job first")
@@ -249,7 +254,7 @@ const session_keys: [Str; 14] = [
   "s",
 ]
 
-test "after any keys, the saved file opens as the week that was on the screen" (choices: List<u8>) {
+test "after any keys, the saved file opens with the same load at every minute" (choices: List<u8>) {
   set_time_limit(120s)
   Fs.files["jobs"] = copy night.bytes
   var app = App.new("jobs", night), session = ui.Session.new((80, 24))
