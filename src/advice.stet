@@ -103,9 +103,6 @@ pub fn suggest(plan: Plan, index: Size) -> Suggestion? {
   prove others == minutes.map(
     minute => load_at(plan.jobs, wrap(minute)) - running(plan.jobs[index], wrap(minute))
   )
-  prove every shift in 0..minutes_per_week {
-    score_of(options[shift]) == score_if_moved(plan.jobs, index, shift)
-  }
 
   if later_by == 0 { return none }
 
@@ -124,6 +121,8 @@ fn nearest_best(options: [Crowding]) -> Minute {
   var best: Minute = 0
   for distance in 1..=minutes_per_week / 2 {
     invariant distance_of(best) < distance
+
+    // Nearer starts were tried first, so only a less crowded one can take the best one's place.
     invariant every other in 0..minutes_per_week {
       if distance_of(other) < distance {
         is_preferred(best, score_of(options[best]), other, score_of(options[other]))

@@ -203,10 +203,8 @@ pub fn App.save(edit self) {
   }
 
   prove unsaved.has(unsaved[0])
-  prove any version in @file_versions { version.shifts[unsaved[0]] != current[unsaved[0]] }
 
   shifts = @plan.shifts()
-  prove shifts == current
   revised = FileVersion { contents: Frozen.of(@schedule.revised(shifts)), shifts }
   proof revision_has_the_moved_jobs(@schedule, @plan.jobs, revised.shifts, revised.contents)
   storage.save(

@@ -138,7 +138,6 @@ fn Timing.days_after(self, shift: Minute) -> Text {
   ranges = @days_word.split(',').map(range => later_range(range, days_later))
   proof joined_ranges_are_later(@days_word, ranges.map(range => range.bytes), days_later)
   proof parts_rejoin(@days_word, @days_word.parts(','), ",")
-  prove if days_later % 7 == 0 { ranges.map(range => range.bytes) == @days_word.parts(',') }
   ranges.join(",")
 }
 

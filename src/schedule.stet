@@ -141,8 +141,6 @@ pub proof fn revision_has_the_moved_jobs(
     if each.shift == shifts[index] { layout.has_job(contents, index, each) }
   } by {
     line = schedule.entries[index].line
-    prove job_positions(lines_of(contents))[index] == line
-    prove shifts[index] != 0 or lines_of(contents)[line] == schedule.lines[line]
     prove every minute in 0..10080 {
       line_runs(lines_of(contents)[line], minute) == running(each, minute)
     } by {
@@ -182,7 +180,6 @@ fn Entry.revise(self, text: [u8], shift: Minute) -> List<u8> {
   claim is_moved_line(text, result, shift)
 
   (days, start) = @timing.words_after(shift)
-  proof spans_give_with_times(text, @days_at, @start_at, days, start)
   proof later_words_move_the_line(text, days, start, shift)
   concat([
     text[..@days_at.start],
@@ -251,7 +248,6 @@ fn find_words(text: [u8]) -> List<Span> {
   loop {
     invariant nth_word(text, words.size) == first_word(text[end..])
     invariant has_words(text, words.size)
-    invariant every number, span in words { is_word_at(text, number, span) }
 
     proof word_from(text, end)
     start = text.skip(end, blanks)

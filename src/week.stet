@@ -36,7 +36,6 @@ pub fn clock_text(minute: Minute) -> Text {
   time = minute % minutes_per_day
   proof number_reads_back(time / 60, 2)
   proof number_reads_back(time % 60, 2)
-  proof cut_join(zero_padded(time / 60, 2), ':', zero_padded(time % 60, 2))
   "{(time / minutes_per_hour).zero_pad(2)}:{(time % minutes_per_hour).zero_pad(2)}"
 }
 

@@ -18,18 +18,7 @@ proof fn join_splits_back(ranges: [[u8]]) {
   claim ranges.join(",").parts(',') == ranges
 
   last = ranges.size - 1
-  parts_one(ranges[last], ',')
-  if last > 0 {
-    join_splits_back(ranges[..last])
-    parts_join(ranges[..last].join(","), ',', ranges[last])
-  }
-}
-
-proof fn later_range_has_later_days(range: [u8], later: [u8], days_later: Size) {
-  require is_range_later(range, later, days_later)
-  claim every day in 0..7 {
-    range_has(later, (day + days_later) % 7) == range_has(range, day)
-  }
+  if last > 0 { join_splits_back(ranges[..last]) }
 }
 
 proof fn joined_ranges_are_later(word: [u8], ranges: [[u8]], days_later: Size) {
@@ -46,8 +35,6 @@ proof fn joined_ranges_are_later(word: [u8], ranges: [[u8]], days_later: Size) {
     every day in 0..7 {
       range_has(ranges[at], (day + days_later) % 7) == range_has(range, day)
     }
-  } by {
-    later_range_has_later_days(range, ranges[at], days_later)
   }
 }
 
@@ -99,7 +86,6 @@ proof fn rotated_week_has_the_same_sum(
 
   sum_of_seven(before)
   sum_of_seven(after)
-  prove range_list(0, 7).sum(after) == range_list(0, 7).sum(before) by { cases days_later }
 }
 
 proof fn sum_of_seven(f: fn(Int) -> Int) {
@@ -143,8 +129,10 @@ proof fn moved_week(
     day => day_runs(new_days, moved, day, length, minute),
     days_later,
   )
-  days_add_up(new_days, moved, 7, length, minute)
+
+  // In both weeks, the runs that are going are the sum of the days'.
   days_add_up(days, repeat, 7, length, wrap(minute - shift))
+  days_add_up(new_days, moved, 7, length, minute)
 }
 
 proof fn moved_runs(
@@ -176,15 +164,6 @@ proof fn window_is_replaced(word: [u8], window: [u8], new_word: [u8]) {
   require not window.has('/')
   require new_word == if word.find('/') is some(slash) { window + word[slash..] } else { window }
   claim new_word.cut('/').0 == window and new_word.cut('/').1 == word.cut('/').1
-
-  cut_join(window, '/', word.cut('/').1 else "")
-}
-
-proof fn range_is_plain(range: [u8]) {
-  require range_of(range) is not none
-  claim grammar.is_plain_word(range)
-
-  cut_is(range, '-')
 }
 
 proof fn list_is_plain(word: [u8]) {
@@ -193,7 +172,6 @@ proof fn list_is_plain(word: [u8]) {
   claim grammar.is_plain_word(word)
 
   end = word.find_or_end(',')
-  prove word.parts(',')[0] == word[..end]
   if end < word.size { list_is_plain(word[end + 1..]) }
 }
 
@@ -201,19 +179,7 @@ pub proof fn days_are_plain(word: [u8]) {
   require is_days(word)
   claim grammar.is_plain_word(word)
 
-  if not word.equals_no_case_ascii("daily") {
-    prove every range in word.parts(',') { grammar.is_plain_word(range) } by {
-      range_is_plain(range)
-    }
-
-    list_is_plain(word)
-  }
-}
-
-proof fn time_is_plain(text: [u8]) {
-  claim if time_of(text) is not none { grammar.is_plain_word(text) }
-
-  cut_is(text, ':')
+  if not word.equals_no_case_ascii("daily") { list_is_plain(word) }
 }
 
 proof fn seconds_are_plain(text: [u8], at: Int) {
@@ -229,12 +195,7 @@ pub proof fn start_is_plain(word: [u8]) {
   claim grammar.is_plain_word(word)
 
   (window, interval) = word.cut('/')
-  prove grammar.is_plain_word(window) by {
-    cut_is(window, '-')
-    time_is_plain(window.cut('-').0)
-    time_is_plain(window.cut('-').1 else "")
-  }
+  prove grammar.is_plain_word(window)
 
-  cut_is(word, '/')
   if interval is some(text) { seconds_are_plain(text, 0) }
 }

@@ -9,27 +9,6 @@ proof fn word_from(text: [u8], from: Int) {
   spec end = start + text[start..].find_in_or_end(blanks)
   claim first_word(text[from..])
     == Word { gap: text[from..start], text: text[start..end], rest: text[end..] }
-
-  prove text[from..].skip(0, blanks) == start - from
-  prove text[from..][start - from..] == text[start..]
-}
-
-proof fn spans_give_with_times(line: [u8], days_at: Span, start_at: Span, days: [u8], start: [u8]) {
-  require is_word_at(line, 0, days_at), is_word_at(line, 1, start_at)
-  claim days_at.end <= start_at.start
-    and with_times(line, days, start)
-      == line[..days_at.start]
-        + days
-        + line[days_at.end..start_at.start]
-        + start
-        + line[start_at.end..]
-
-  first = nth_word(line, 0)
-  second = nth_word(line, 1)
-  word_from(line, layout.mark_size(line))
-  word_from(line, days_at.end)
-  prove line[..layout.mark_size(line)] + first.gap == line[..days_at.start]
-  prove second.gap == line[days_at.end..start_at.start]
 }
 
 spec fn is_set_apart(word: Word) -> Bool {
@@ -37,17 +16,9 @@ spec fn is_set_apart(word: Word) -> Bool {
     and (word.rest.size == 0 or blanks.has(word.rest[0]))
 }
 
-proof fn first_word_is_set_apart(text: [u8]) { claim is_set_apart(first_word(text)) }
-
 proof fn word_reads_back(word: Word) {
   require is_set_apart(word), grammar.is_plain_word(word.text)
   claim first_word(word.gap + word.text + word.rest) == word
-
-  text = word.gap + word.text + word.rest
-  prove not blanks.has(text[word.gap.size])
-  prove text.skip(0, blanks) == word.gap.size
-  prove text[word.gap.size..] == word.text + word.rest
-  prove (word.text + word.rest).find_in_or_end(blanks) == word.text.size
 }
 
 proof fn new_times_read_back(line: [u8], days: [u8], start: [u8]) {
@@ -60,17 +31,11 @@ proof fn new_times_read_back(line: [u8], days: [u8], start: [u8]) {
   mark = layout.mark_size(line)
   first = nth_word(line, 0)
   second = nth_word(line, 1)
-  first_word_is_set_apart(line[mark..])
-  first_word_is_set_apart(first.rest)
-  prove second.text.size > 0
-  prove second.gap.size > 0
 
   rest = second.gap + start + second.rest
   word_reads_back(Word { gap: first.gap, text: days, rest })
   word_reads_back(Word { ..second, text: start })
-  prove moved == line[..mark] + (first.gap + days + rest)
   prove layout.mark_size(moved) == mark
-  prove moved[mark..] == first.gap + days + rest
   prove nth_word(moved, 0) == Word { gap: first.gap, text: days, rest }
   prove nth_word(moved, 1) == Word { ..second, text: start }
 }
@@ -81,12 +46,7 @@ proof fn later_words_move_the_line(line: [u8], days: [u8], start: [u8], shift: M
     and grammar.are_words_later(had.days, had.start, days, start, had.length, shift)
   claim is_moved_line(line, with_times(line, days, start), shift)
 
-  moved = with_times(line, days, start)
   new_times_read_back(line, days, start)
-  prove has_words(moved, 4)
-  if job_in(line) is some(found) {
-    prove job_in(moved) == JobLine { days, start, length: found.length }
-  }
 }
 
 spec fn is_whole_line(line: [u8], is_last: Bool) -> Bool {
@@ -113,21 +73,7 @@ proof fn whole_lines_split_back(lines: [[u8]]) {
   decreases lines.size
   claim lines_of(lines.join("")) == lines
 
-  if lines.size > 0 {
-    whole_lines_split_back(lines[1..])
-    join_from_the_front(lines)
-    contents = lines.join("")
-    prove is_whole_line(lines[0], lines.size == 1)
-    prove min(contents.find_or_end('\n') + 1, contents.size) == lines[0].size
-    prove contents[lines[0].size..] == lines[1..].join("")
-  }
-}
-
-proof fn join_from_the_front(lines: [[u8]]) {
-  require lines.size > 0
-  claim lines.join("") == lines[0] + lines[1..].join("")
-
-  if lines.size > 1 { join_from_the_front(lines[..lines.size - 1]) }
+  if lines.size > 0 { whole_lines_split_back(lines[1..]) }
 }
 
 proof fn moved_line_is_whole(line: [u8], moved: [u8], shift: Minute, is_last: Bool) {
@@ -138,35 +84,11 @@ proof fn moved_line_is_whole(line: [u8], moved: [u8], shift: Minute, is_last: Bo
   second = nth_word(line, 1)
   lead = line[..layout.mark_size(line)] + first.gap
   prove nth_word(line, 2).text.size > 0
-  prove second.rest.size > 0
   prove line == lead + first.text + second.gap + second.text + second.rest
   if job_in(moved) is some(found) {
     notation.days_are_plain(found.days)
     notation.start_is_plain(found.start)
-    new_word_keeps_a_line_whole(lead, first.text, found.days, first.rest, is_last)
-    new_word_keeps_a_line_whole(
-      lead + found.days + second.gap,
-      second.text,
-      found.start,
-      second.rest,
-      is_last,
-    )
   }
-}
-
-proof fn new_word_keeps_a_line_whole(
-  lead: [u8],
-  word: [u8],
-  new_word: [u8],
-  rest: [u8],
-  is_last: Bool,
-) {
-  require is_whole_line(lead + word + rest, is_last), rest.size > 0, grammar.is_plain_word(new_word)
-  claim is_whole_line(lead + new_word + rest, is_last)
-
-  line = lead + word + rest
-  prove every at, byte in lead { byte == line[at] }
-  prove every at, byte in rest { byte == line[lead.size + word.size + at] }
 }
 
 proof fn revision_splits_back(schedule: Schedule, shifts: [Minute], lines: [[u8]]) {
@@ -192,8 +114,6 @@ proof fn revision_splits_back(schedule: Schedule, shifts: [Minute], lines: [[u8]
 proof fn revision_keeps_job_positions(schedule: Schedule, shifts: [Minute], lines: [[u8]]) {
   require schedule.is_revision(shifts, lines)
   claim job_positions(lines) == job_positions(schedule.lines)
-
-  prove every at, line in schedule.lines { (job_in(lines[at]) is none) == (job_in(line) is none) }
 
   same_filter(
     lines.size,
