@@ -60,7 +60,7 @@ pub type App {
 
 // The cursor starts on the worst pileup.
 pub fn App.new(take path: Path, contents: [u8]) -> App {
-  claim layout.describes(contents, result.plan.jobs)
+  claim result.path == old path and layout.describes(contents, result.plan.jobs)
   claim result.schedule.lines == layout.lines_of(contents)
   claim result.file_versions.size == 1 and result.file_versions[0].contents == contents
 
@@ -192,6 +192,15 @@ pub fn App.save(edit self) {
   // have it.
   claim if storage.save failed io.Error and not storage.may_hold returned false {
     any version in @file_versions { version.shifts == current }
+  }
+
+  claim before storage.may_hold(path, contents) {
+    storage.save(path: path, revised: contents) called
+  }
+
+  // Nothing else is ever taken to be the file.
+  claim every version in @file_versions {
+    (old @file_versions).has(version) or storage.save(revised: version.contents) called
   }
 
   claim @plan == old @plan and @reply is not :offer(_, _)

@@ -102,5 +102,6 @@ test "bytes that aren't text, and other systems' line endings, survive a save" {
   rest = concat([" 5m caf", [0xe9], "\r\n# ", [0xff, 0], "\r\n\n", [0xc3]])
   Fs.files["jobs"] = concat(["\u{feff}mon 02:00", rest])
   Stdin.after(1s, "j.sq")
+  Stdin.after(2s, "\x03")  // If the save were refused, q would wait for an answer.
   expect main() == 0 and Fs.files["jobs"] == concat(["\u{feff}mon 02:05", rest])
 }

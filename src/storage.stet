@@ -32,7 +32,8 @@ pub fn save(path: Path, expected: [List<u8>], revised: [u8]) {
 // A file that can't be read may hold anything.
 pub fn may_hold(path: Path, contents: [u8]) -> Bool {
   claim never uses files except [files.read]
-  claim result or any io.read(from, _) returned found { from == path and found != contents }
+  claim io.read(path: path) called
+  claim result != any io.read(from, _) returned found { from == path and found != contents }
 
   current = io.read(path) catch _ { return true }
   current == contents
