@@ -27,19 +27,13 @@ proof fn joined_ranges_are_later(word: [u8], ranges: [[u8]], days_later: Size) {
   claim is_days(ranges.join(",")) and are_days_later(word, ranges.join(","), days_later)
 
   join_splits_back(ranges)
-  prove not ranges.join(",").equals_no_case_ascii("daily") by {
-    daily_is_not_a_list(ranges.join(","))
-  }
+  prove not ranges.join(",").equals_no_case_ascii("daily")
 
   prove every at, range in word.parts(',') {
     every day in 0..7 {
       range_has(ranges[at], (day + days_later) % 7) == range_has(range, day)
     }
   }
-}
-
-proof fn daily_is_not_a_list(word: [u8]) {
-  claim if word.equals_no_case_ascii("daily") { range_of(word.parts(',')[0]) is none }
 }
 
 proof fn moved_series(
@@ -166,20 +160,9 @@ proof fn window_is_replaced(word: [u8], window: [u8], new_word: [u8]) {
   claim new_word.cut('/').0 == window and new_word.cut('/').1 == word.cut('/').1
 }
 
-proof fn list_is_plain(word: [u8]) {
-  require every range in word.parts(',') { grammar.is_plain_word(range) }
-  decreases word.size
-  claim grammar.is_plain_word(word)
-
-  end = word.find_or_end(',')
-  if end < word.size { list_is_plain(word[end + 1..]) }
-}
-
 pub proof fn days_are_plain(word: [u8]) {
   require is_days(word)
   claim grammar.is_plain_word(word)
-
-  if not word.equals_no_case_ascii("daily") { list_is_plain(word) }
 }
 
 proof fn seconds_are_plain(text: [u8], at: Int) {
