@@ -2,6 +2,7 @@
 //
 // This is for a real terminal, a real file and a large schedule. Test screens with a ui.Session.
 import exec
+import file_details
 import io
 import net
 import settings
@@ -16,9 +17,8 @@ fn wait_for(terminal: net.Conn, edit screen: tui.Pane, text: Str) {
   }
 }
 
-// Opens a file with these contents, types each step's keys and waits for its text, and then quits.
-// Returns what the file holds afterward.
-fn play(contents: Str, steps: [(Str, Str)]) -> Text {
+// Opens the file named jobs, types each step's keys and waits for its text, and then quits.
+fn type_into_program(steps: [(Str, Str)]) {
   program = settings.program("PROGRAM") else panic("PROGRAM isn't set")
   options = exec.Start {
     input: :terminal,
@@ -28,7 +28,6 @@ fn play(contents: Str, steps: [(Str, Str)]) -> Text {
     input_permit: exec.any_input(),
   }
 
-  io.save("jobs", contents)
   :started(child) = exec.start("{program} jobs", options) else panic("it didn't start")
   terminal = Exec.stream(child, :input) else panic("it has no terminal")
   var screen = tui.Pane.new(80, 24, 0)
@@ -43,6 +42,12 @@ fn play(contents: Str, steps: [(Str, Str)]) -> Text {
   // Read to the end, since it can't end while the terminal's buffer is full.
   while tasks.limit_waits(60s, () => terminal.next()) is not none {}
   if not exec.wait_for_end(child) is :exited(0) { panic("it didn't end cleanly") }
+}
+
+// Does that to a file with these contents, and returns what it holds afterward.
+fn play(contents: Str, steps: [(Str, Str)]) -> Text {
+  io.save("jobs", contents)
+  type_into_program(steps)
   io.read_text("jobs")
 }
 
@@ -70,7 +75,18 @@ fn work_on_a_large_schedule() {
   if saved != "daily 00:05/1m 7d heavy\n" + rest { panic("the large file was saved wrongly") }
 }
 
+// The pipe's writer has gone by the time of the save.
+fn try_to_save_to_a_named_pipe() {
+  io.save("source", "daily 02:00 30m backup\n")
+  io.remove("jobs")
+  file_details.make_pipe("jobs", 0o600)
+  :started(_writer) = exec.start("cp source jobs", exec.Start {}) else panic("cp didn't start")
+  type_into_program([("\t.s", "Not saved: jobs: it's a pipe"), ("u", "Undone")])
+  io.remove("jobs")
+}
+
 fn main() {
   flatten_a_pileup()
   work_on_a_large_schedule()
+  try_to_save_to_a_named_pipe()
 }
