@@ -1,4 +1,5 @@
 // The one place that writes the schedule file.
+import file_details
 import io
 
 pub data ChangedByOthers {}
@@ -29,12 +30,25 @@ pub fn save(path: Path, expected: [List<u8>], revised: [u8]) {
   })
 }
 
-// A file that can't be read may hold anything.
+// A file that can't be read may hold anything, but a pipe or a device holds nothing.
 pub fn may_hold(path: Path, contents: [u8]) -> Bool {
-  claim never uses files except [files.read]
-  claim io.read(path: path) called
-  claim result != any io.read(from, _) returned found { from == path and found != contents }
+  claim never uses files except [read_again]
+  claim read_again(path) called
+  claim result
+    != (read_again failed io.Error { reason: :not_file, .. }
+      or any read_again(from) returned found { from == path and found != contents })
 
-  current = io.read(path) catch _ { return true }
+  current = read_again(path) catch e { return e.reason is not :not_file }
   current == contents
+}
+
+// This refuses a named pipe, where io.read would wait for a writer that may never come.
+fn read_again(path: Path) -> List<u8> {
+  claim never uses files except [file_details.open_regular_file, io.File.read_all]
+  claim before file_details.open_regular_file(opened) { opened == path }
+  claim if succeeds {
+    any io.File.read_all(_, _) returned found { found == result }
+  }
+
+  file_details.open_regular_file(path).read_all()
 }

@@ -80,8 +80,9 @@ fn try_to_save_to_a_named_pipe() {
   io.save("source", "daily 02:00 30m backup\n")
   io.remove("jobs")
   file_details.make_pipe("jobs", 0o600)
-  :started(_writer) = exec.start("cp source jobs", exec.Start {}) else panic("cp didn't start")
+  :started(writer) = exec.start("cp source jobs", exec.Start {}) else panic("cp didn't start")
   type_into_program([("\t.s", "Not saved: jobs: it's a pipe"), ("u", "Undone")])
+  if not exec.wait_for_end(writer) is :exited(0) { panic("cp failed") }
   io.remove("jobs")
 }
 
