@@ -51,6 +51,23 @@ test "someone who puts back the file as it was opened has changed it" {
   expect app.unsaved() == [0] and Fs.files["jobs"] == backup
 }
 
+test "with no new moves, a save still tells me if my saved ones were overwritten or removed" {
+  var app = app_after_a_faulty_save()
+  app.save()
+  app.save()
+  expect app.reply == :note("There's nothing to save.")
+
+  Fs.files["jobs"] = copy backup.bytes
+  app.save()
+  expect app.reply is :warning(text) and text.contains("Something else has changed the file.")
+  expect Fs.files["jobs"] == backup
+
+  io.remove("jobs")
+  app.save()
+  expect app.reply is :warning(why) and why.contains("no such file")
+  expect not Fs.files.has("jobs")
+}
+
 type FaultStep = Int where 0 <= it < 8
 type Action = later | earlier | undo | save | faulty_save(FaultStep)
 
