@@ -203,6 +203,13 @@ pub fn App.save(edit self) {
     (old @file_versions).has(version) or storage.save(revised: version.contents) called
   }
 
+  // It warns unless it has just written this week to the file, or just read this week from it.
+  claim @reply is :warning(_)
+    or storage.save returned _
+    or any storage.read_again(from) returned found {
+      from == old @path and layout.describes(found, old @plan.jobs)
+    }
+
   claim @plan == old @plan and @reply is not :offer(_, _)
 
   unsaved = @unsaved()
