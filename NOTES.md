@@ -36,7 +36,8 @@
 - Undo goes back to when the file was opened, even past a save, and picks the job that it moves.
 - A moved time is written as HH:MM. Day names keep their capitals, and days that cover the whole week
   are left as written.
-- If the file was changed or removed since it was opened or last saved, the save is refused.
+- If the file was changed or removed since it was opened or last saved, the save is refused. If
+  there are no moves to save, `s` still reads the file, and warns if it has changed.
 - A save can fail after it has replaced the file, which a power cut could still take back. The jobs that
   it changed then count as unsaved, wherever they're moved, until a save succeeds.
 - `q` asks about unsaved moves, and Ctrl-C and signals don't. However it ends, unsaved moves are listed

@@ -213,10 +213,7 @@ pub fn App.save(edit self) {
   claim @plan == old @plan and @reply is not :offer(_, _)
 
   unsaved = @unsaved()
-  if unsaved.is_empty() {
-    @reply = :note("There's nothing to save.")
-    return
-  }
+  if unsaved.is_empty() { return @check_file() }
 
   prove unsaved.has(unsaved[0])
 
@@ -242,6 +239,20 @@ pub fn App.save(edit self) {
 
   @file_versions = [revised]
   @reply = :note("Saved the new times of {unsaved.size.with_noun("job", "jobs")}.")
+}
+
+// Something else may have changed the file since it was opened or last saved.
+fn App.check_file(edit self) {
+  found = storage.read_again(@path) catch e {
+    @reply = :warning("Can't check the file: {e.unquoted()}")
+    return
+  }
+
+  @reply = if @file_versions.any(version => version.contents[..] == found) {
+    :note("There's nothing to save.")
+  } else {
+    :warning("Something else has changed the file. Open it again to see its times.")
+  }
 }
 
 // The job's days and start as a save would write them, if it were `later_by` later than it is now.

@@ -43,7 +43,7 @@ pub fn may_hold(path: Path, contents: [u8]) -> Bool {
 }
 
 // This refuses a named pipe, where io.read would wait for a writer that may never come.
-fn read_again(path: Path) -> List<u8> {
+pub fn read_again(path: Path) -> List<u8> {
   claim never uses files except [file_details.open_regular_file, io.File.read_all]
   claim before file_details.open_regular_file(opened) { opened == path }
   claim if succeeds {
