@@ -127,6 +127,16 @@ test "Tab and Shift-Tab go round the cell's jobs" {
   expect screen_after(left + "\t").contains("Move to a busier cell")
 }
 
+test "jobs whose long names begin alike can be told apart by picking them" {
+  backups = """
+    daily 02:00 5m /usr/local/bin/backup-database.sh --name orders
+    daily 02:00 5m /usr/local/bin/backup-database.sh --name users
+    """
+  size = each((80, 24), (200, 50))
+  expect frame_after("j", backups, size).text().contains("--name orders  daily 02:00")
+  expect frame_after("jj", backups, size).text().contains("--name users  daily 02:00")
+}
+
 test "the picked job's other cells are marked" {
   screen = screen_after("jj")
   expect screen.contains("Fri  ·  ·  2• · ") and screen.contains("Sat  ·  ·  1  · ")
