@@ -137,6 +137,29 @@ test "jobs whose long names begin alike can be told apart by picking them" {
   expect frame_after("jj", backups, size).text().contains("--name users  daily 02:00")
 }
 
+type Columns = Int where 80 <= it <= 200
+type Rows = Int where 24 <= it <= 60
+type NameWords = Int where 1 <= it <= 20
+type DayCount = Int where 1 <= it <= 6
+
+// So that it doesn't matter where a row ends.
+fn without_blanks(text: Str) -> Text { text.replace(" ", "").replace("\n", "") }
+
+test "the picked job's name and times are shown whole, on any screen that's large enough" (
+  columns: Columns,
+  rows: Rows,
+  words: NameWords,
+  day_count: DayCount,
+) {
+  stem = each("--arg", "dir/", "数据")
+  name = List.filled_by(words, word => "{stem}{word}").join(" ")
+  times = "{week.day_names[..day_count].join(",")} 09:00-17:00/30m"
+  screen = frame_after("j.b", "{times} 1h30m {name}\nmon 09:00 3h other", (columns, rows)).text()
+  moved = times.replace(":00", ":05")
+  expect without_blanks(screen).contains(without_blanks("• {name} {moved} for 1h30m (5m later)"))
+  expect screen.contains("Better: ") and screen.contains("q quit")
+}
+
 test "the picked job's other cells are marked" {
   screen = screen_after("jj")
   expect screen.contains("Fri  ·  ·  2• · ") and screen.contains("Sat  ·  ·  1  · ")
