@@ -31,6 +31,7 @@
 - Red is the peak that the file had when it was opened, or 4 if that's less, and magenta is anything
   higher. So the grid cools as the week flattens. A count that's too wide for its cell shows as `+`.
 - The cursor wraps round the week. It stays put when a job moves, and the job stays picked.
+- The list cuts long names short. The picked job's is shown below it, up to twice the screen's width.
 - A suggestion is dropped by any other key that looks, picks, moves or saves. Of two starts that are as
   good and as near, it's the later.
 - Undo goes back to when the file was opened, even past a save, and picks the job that it moves.

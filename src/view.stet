@@ -24,7 +24,7 @@ pub fn show(edit app: App) {
     })
 
     cell.show(app)
-    picked_line(app)
+    picked_job(app, columns)
     reply_line(app)
     ui.label(
       "←↑↓→ look  Tab pick  , . nudge  b better time  u undo  s save  ? help  q quit",
@@ -94,15 +94,16 @@ fn header(app: App, is_wide: Bool) {
   })
 }
 
-fn picked_line(app: App) {
+// The list cuts names short, so this wraps. The limit on the name leaves room for the reply.
+fn picked_job(app: App, columns: Size) {
   index = app.picked else return ui.label("No job is picked.", style: muted)
   entry = app.schedule.entries[index]
   shift = app.plan.jobs[index].shift
   moved = if shift == 0 { "" } else { " ({week.shift_text(shift)})" }
-  ui.row(() => {
-    ui.label("• {entry.name}", style: Style { bold: true }, width: :at_most(28))
-    ui.label("  {app.timing_text(index)} for {entry.duration_text}{moved}")
-  })
+  ui.styled_text([
+    tui.Run { text: "• {tui.truncate(entry.name, 2 * columns)}", style: Style { bold: true } },
+    tui.Run { text: "  {app.timing_text(index)} for {entry.duration_text}{moved}" },
+  ])
 }
 
 fn reply_line(app: App) {

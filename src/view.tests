@@ -160,6 +160,11 @@ test "the picked job's name and times are shown whole, on any screen that's larg
   expect screen.contains("Better: ") and screen.contains("q quit")
 }
 
+test "an enormous name doesn't push the job's times or the offer off the screen" {
+  screen = screen_after("jb", "mon 02:00 5m {"long ".repeat(500)}\nmon 02:00 5m other")
+  expect screen.contains("mon 02:00 for 5m") and screen.contains("Better: mon 02:05")
+}
+
 test "the picked job's other cells are marked" {
   screen = screen_after("jj")
   expect screen.contains("Fri  ·  ·  2• · ") and screen.contains("Sat  ·  ·  1  · ")
