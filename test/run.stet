@@ -75,6 +75,17 @@ fn work_on_a_large_schedule() {
   if saved != "daily 00:05/1m 7d heavy\n" + rest { panic("the large file was saved wrongly") }
 }
 
+// The search takes longest for a job that's always running, or nearly. One has a better start.
+fn hold_down_b() {
+  held = "b".repeat(1000)
+  _ = play("daily 00:00/1m 1m poll\nmon 00:00 6d23h crawl\nsun 12:00 1h report\n", [
+    ("\tb", "No other start time helps poll."),
+    ("{held}\t", "• crawl"),
+    ("b", "Better: "),
+    ("{held}\rs", "Saved"),
+  ])
+}
+
 // The pipe's writer has gone by the time of the save.
 fn try_to_save_to_a_named_pipe() {
   io.save("source", "daily 02:00 30m backup\n")
@@ -89,5 +100,6 @@ fn try_to_save_to_a_named_pipe() {
 fn main() {
   flatten_a_pileup()
   work_on_a_large_schedule()
+  hold_down_b()
   try_to_save_to_a_named_pipe()
 }
