@@ -121,6 +121,10 @@ pub fn App.perform(edit self, command: Command) {
       and score.can_be_helped(@plan.jobs, index))
   claim command is :pick_next | :pick_previous | :undo or @picked == old @picked
 
+  // A search can be slower than a key repeats, so there's none unless it's asked for and its answer
+  // isn't showing already.
+  claim if command is not :suggest or old @reply is :offer(_, _) { advice.suggest never called }
+
   last_reply = replace(edit @reply, :nothing)
   match command {
     :look(hours) => @cursor = (@cursor + hours).floor_mod(hours_per_week)
