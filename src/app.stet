@@ -20,7 +20,14 @@ pub type Command =
 
 // What the program has to say about the last command. An offer lasts only until the next command,
 // so it can't be accepted after the week has changed.
-pub type Reply = nothing | note(Text) | warning(Text) | offer(index: Size, Suggestion)
+pub type Reply =
+  | nothing
+  | note(Text)
+  | warning(Text)
+  | offer(index: Size, Suggestion)
+  | nothing_helps(index: Size)
+
+fn Reply.is_advice(self) -> Bool { self is :offer(_, _) | :nothing_helps(_) }
 
 pub type Dialog = help | unreadable_lines | quit
 
@@ -56,6 +63,10 @@ pub type App {
   // An offer is always for the picked job, and for the week as it is now.
   claim if @reply is :offer(index, suggestion) {
     @picked == index and index < @plan.jobs.size and advice.suggest(@plan, index) == suggestion
+  }
+  // The word that nothing helps is never stale either.
+  claim if @reply is :nothing_helps(index) {
+    @picked == index and index < @plan.jobs.size and not score.can_be_helped(@plan.jobs, index)
   }
 
 // The cursor starts on the worst pileup.
@@ -123,7 +134,7 @@ pub fn App.perform(edit self, command: Command) {
 
   // A search can be slower than a key repeats, so there's none unless it's asked for and its answer
   // isn't showing already.
-  claim if command is not :suggest or old @reply is :offer(_, _) { advice.suggest never called }
+  claim if command is not :suggest or (old @reply).is_advice() { advice.suggest never called }
 
   last_reply = replace(edit @reply, :nothing)
   match command {
@@ -133,7 +144,7 @@ pub fn App.perform(edit self, command: Command) {
     :pick_previous => @pick(@plan.jobs_in(@cursor).reversed())
     :nudge(minutes) => @nudge(minutes)
     :undo => @undo()
-    :suggest => @suggest()
+    :suggest => if last_reply.is_advice() { @reply = last_reply } else { @suggest() }
     :accept => if last_reply is :offer(index, suggestion) { @plan.move(index, suggestion.later_by) }
   }
 }
@@ -214,7 +225,7 @@ pub fn App.save(edit self) {
       from == old @path and layout.describes(found, old @plan.jobs)
     }
 
-  claim @plan == old @plan and @reply is not :offer(_, _)
+  claim @plan == old @plan and not @reply.is_advice()
 
   unsaved = @unsaved()
   if unsaved.is_empty() { return @check_file() }
@@ -300,7 +311,7 @@ fn App.suggest(edit self) {
   @reply = if advice.suggest(@plan, index) is some(suggestion) {
     :offer(index, suggestion)
   } else {
-    :note("No other start time helps {@schedule.entries[index].name}.")
+    :nothing_helps(index)
   }
 }
 

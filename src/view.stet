@@ -111,6 +111,8 @@ fn reply_line(app: App) {
     :nothing => ui.label("")
     :note(text) => ui.text(text)
     :warning(text) => ui.text(text, style: Style { color: :yellow, bold: true })
+    :nothing_helps(index) =>
+      ui.text("No other start time helps {app.schedule.entries[index].name}.")
     :offer(index, suggestion) => {
       timing = app.timing_text(index, suggestion.later_by)
       style = Style { color: :green, bold: true }

@@ -235,6 +235,13 @@ test "it says so if nothing helps" {
   expect screen_after("b").contains("Pick a job first")
 }
 
+test "asking again gives the same answer, unless the week has changed" {
+  expect screen_after("jbb") == screen_after("jb") and screen_after("kbb") == screen_after("kb")
+  expect screen_after("jbb\r") == screen_after("jb\r")
+  expect screen_after("jb\rb").contains("No other start time helps backup.")
+  expect screen_after("jb\rbub").contains("Better: daily 01:50")
+}
+
 test "an offer that leaves the peak alone says what it does improve" {
   (contents, gain) = each(
     ("mon 00:00 5m a\nmon 00:00 5m b", "worst pileup falls from 2 to 1."),

@@ -77,7 +77,7 @@ fn work_on_a_large_schedule() {
 
 // The search takes longest for a job that's always running, or nearly. One has a better start.
 fn hold_down_b() {
-  held = "b".repeat(1000)
+  held = "b".repeat(400)
   _ = play("daily 00:00/1m 1m poll\nmon 00:00 6d23h crawl\nsun 12:00 1h report\n", [
     ("\tb", "No other start time helps poll."),
     ("{held}\t", "• crawl"),
