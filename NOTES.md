@@ -5,9 +5,22 @@
   run counts, so a job that starts every 5 minutes and takes 12 is up to three at once, as it is for
   the server.
 - **How far may a suggestion move a job?** The spec sets no limit, so it may be anywhere in the
-  week, even on other days. The operator sees the new time before accepting it.
+  week, even on other days. The operator sees the new time before accepting it. To miss two
+  one-second pings, Friday's payroll may be offered Saturday night.
 - **Are a job's days part of its "time"?** Here they are. When a start crosses midnight, saving turns
   `mon-fri 00:00` into `sun-thu 23:55`, since leaving the days would move the job by almost a day.
+- **Should a suggestion weigh seconds?** Here it doesn't. A job that could leave a `60s` neighbor for a
+  `1s` one is told that nothing helps. Peaks are right either way.
+- **What should happen when someone else changes the file?** Here only `s` notices, and refuses, so the
+  moves have to be made again in a new session. If saved moves are overwritten, `q` doesn't say so. It
+  could check the file too, and a save could apply the moves to the new text.
+- **Is it right to save by replacing the file?** That's why a crash never leaves half of one. But a hard
+  link keeps the old times, and another program's write is lost if it comes in the save's last instant,
+  or through a handle that it opened before the save. That falls short of rule 7.
+- **Should likely slips be reported?** `mon 02:00 1h 30m backup` is a one-hour job named `30m backup`.
+  A file whose lines end in CR alone is one long line. Neither gets a warning.
+- **Should counts that fill their cells be shown?** Here they are, so at 80 columns 111 beside 11 looks
+  like `11111`. A `+` would be clearer, but would hide every count from 100 up.
 
 ## Rules that must always hold
 1. A cell shows the most jobs that really run at the same moment in it. Jobs that only share the
@@ -26,7 +39,7 @@
 
 ## Other rules
 - Seconds in a duration are rounded up to a minute. Runs start on whole minutes, so this changes no
-  count.
+  count of jobs at once.
 - Every day has 24 hours. There are no time zones or daylight saving.
 - Red is the peak that the file had when it was opened, or 4 if that's less, and magenta is anything
   higher. So the grid cools as the week flattens. A count that's too wide for its cell shows as `+`.
@@ -34,6 +47,7 @@
 - The list cuts long names short. The picked job's is shown below it, up to twice the screen's width.
 - A suggestion is dropped by any other key that looks, picks, moves or saves. Of two starts that are as
   good and as near, it's the later.
+- A job that's moved by whole days counts as unsaved, even if it's daily and its line stays the same.
 - Undo goes back to when the file was opened, even past a save, and picks the job that it moves.
 - A moved time is written as HH:MM. Day names keep their capitals, and days that cover the whole week
   are left as written.
