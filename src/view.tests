@@ -330,3 +330,34 @@ test "? shows the keys, until it's closed" {
   expect screen_after("?").contains("Nudge it 1 hour") and screen_after("?").contains("close")
   expect screen_after(each("??", "?q", "?\x1b")) == screen_after("")
 }
+
+test "a duration with a space in it is reported, left out and saved as it was" {
+  contents = "mon 02:00 1h 30m backup\nmon 03:10 10m report\n"
+  screen = screen_after("", contents)
+  expect screen.lines()[0].contains(" 1 job ") and screen.contains("leaves out 1 line ")
+  expect screen.contains("Mon  ·  ·  · [1] · ")
+
+  listed = screen_after("e", contents)
+  expect listed.contains("1: mon 02:00 1h 30m backup")
+  expect listed.contains("a duration is written as one word, like 1h30m")
+
+  expect screen_after("ee\t>s", contents).contains("Saved")
+  expect Fs.files["jobs"] == "mon 02:00 1h 30m backup\nmon 04:10 10m report\n"
+}
+
+test "a duration in one word is read whole" {
+  screen = screen_after("", "mon 02:00 1h30m backup\nmon 03:10 10m report\n")
+  expect screen.lines()[0].contains(" 2 jobs ") and screen.contains("Peak 2 at Mon 03:10")
+  expect not screen.contains("leaves out")
+}
+
+test "a name can't begin with a duration, but may have one later or just look like one" {
+  names = ["7z archive", "3d-render", "backup 30m", "5m", "30d purge"]
+  contents = names.map(name => "mon 02:00 10m {name}\n").join("")
+  screen = screen_after("", contents)
+  expect screen.lines()[0].contains(" 3 jobs ") and screen.contains("Peak 3 at Mon 02:00")
+  expect screen.contains("leaves out 2 lines")
+
+  listed = screen_after("e", contents)
+  expect listed.contains("4: mon 02:00 10m 5m") and listed.contains("5: mon 02:00 10m 30d purge")
+}
