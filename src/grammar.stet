@@ -88,6 +88,13 @@ pub spec fn duration_of(word: [u8]) -> Int? {
   if 1 <= seconds <= 7 * 24 * 60 * 60 { (seconds + 59) / 60 } else { none }
 }
 
+// Whether this is one or more numbers that each have a unit, however small or large they are.
+pub spec fn has_duration_form(word: [u8]) -> Bool {
+  word.size > 0 and not digits.has(word[word.size - 1]) and every at, byte in word {
+    digits.has(byte) or (byte is 's' | 'm' | 'h' | 'd' and at > 0 and digits.has(word[at - 1]))
+  }
+}
+
 pub spec fn interval_of(text: [u8]) -> Int? {
   seconds = try seconds_of(text, 0)
   if 60 <= seconds <= 24 * 60 * 60 and seconds % 60 == 0 { seconds / 60 } else { none }

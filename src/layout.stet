@@ -49,6 +49,7 @@ pub spec fn job_in(line: [u8]) -> JobLine? {
   days = nth_word(line, 0).text
   start = nth_word(line, 1).text
   if not has_words(line, 4) or not is_days(days) or repeat_of(start) is none { return none }
+  if grammar.has_duration_form(nth_word(line, 3).text) { return none }
   JobLine { days, start, length: try duration_of(nth_word(line, 2).text) }
 }
 

@@ -87,3 +87,32 @@ test "a moved line keeps its spacing, duration, name, comment and ending" {
   expect Schedule.parse(concat(["{lead}mon{gap}23:59/60m", rest])).revised([1])
     == concat(["{lead}tue{gap}00:00/60m", rest])
 }
+
+table Unit | letter: Str | seconds: Int {
+  second   | "s"         | 1
+  minute   | "m"         | 60
+  hour     | "h"         | 3600
+  day      | "d"         | 86_400
+}
+
+// One number of a duration, and the blanks that someone may have put after its unit.
+data Amount { number: u8, unit: Unit, gap: Gap }
+type Amounts = List<Amount> where 1 <= it.size <= 4
+
+table Gap | text: Str {
+  joined  | ""
+  space   | " "
+  tab     | "\t"
+}
+
+test "however its duration is spaced, a job gets all of that time or is reported" (
+  amounts: Amounts,
+) {
+  duration = amounts.map(each => "{each.number}{each.unit.letter}{each.gap.text}").join("")
+  seconds = amounts.sum(each => each.number * each.unit.seconds)
+  is_readable = duration.words().count() == 1 and 1 <= seconds <= 7 * 86_400
+
+  schedule = Schedule.parse("mon 02:00 {duration} backup")
+  expect schedule.unreadable.is_empty() == is_readable
+  for each in schedule.jobs() { expect each.length == seconds.ceil_div(60) }
+}
