@@ -18,6 +18,7 @@ pub table Problem | message: Str {
   bad_start       | "expected a start such as 02:00, 00:10/6h or 09:00-17:00/30m"
   bad_interval    | "expected whole minutes after the slash, from 1m to 24h"
   bad_duration    | "expected a duration such as 90s, 45m or 1h30m, up to 7d"
+  split_duration  | "a duration is written as one word, like 1h30m"
 }
 
 type Interval = Int where 1 <= it <= minutes_per_day
@@ -198,6 +199,9 @@ fn later_day(name: Str, days_later: Size) -> Text {
 // Rounding up to a whole minute doesn't change which runs overlap, since they all start on one.
 pub fn parse_duration(word: [u8]) -> RunLength? {
   claim result == grammar.duration_of(word)
+  claim if result is not none { grammar.has_duration_form(word) } by {
+    seconds_have_the_form(word, 0)
+  }
 
   RunLength.of((try parse_seconds(word)).ceil_div(60))
 }
@@ -217,6 +221,20 @@ table unit_seconds(unit: u8) -> Int? {
   'h'  => 3600
   'd'  => 86_400
   else => none
+}
+
+// This doesn't read the numbers, so it's true of "0m" and "30d", and of those too large for an Int.
+pub fn looks_like_duration(word: [u8]) -> Bool {
+  claim result == grammar.has_duration_form(word)
+
+  var at = 0
+  loop {
+    unit_at = word.skip(at, digits)
+    if unit_at == at or unit_at == word.size or unit_seconds(word[unit_at]) is none { return false }
+
+    at = unit_at + 1
+    if at == word.size { return true }
+  }
 }
 
 // Reads numbers that each have a unit, such as "1h30m".

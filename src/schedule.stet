@@ -7,7 +7,7 @@ import ./layout {
   JobLine, Word, first_word, has_words, is_moved_line, with_times, job_in, job_positions, line_runs,
   lines_of, nth_word,
 }
-import ./notation { Problem, Timing }
+import ./notation { Problem, Timing, looks_like_duration }
 import ./week { Minute }
 
 // A line that describes a job. `line` counts from 0.
@@ -214,10 +214,15 @@ fn parse_entry(line: Size, text: [u8], words: [Span]) -> Entry {
   claim if succeeds { result.line == line and is_read_from(result, text) }
 
   [days, start, duration, name, ..] = words else fail Problem.too_few_words
+  timing = Timing.parse(days.of(text), start.of(text))
+  if looks_like_duration(duration.of(text)) and looks_like_duration(name.of(text)) {
+    fail Problem.split_duration
+  }
+
   Entry {
     line,
     name: text[name.start..words[words.size - 1].end].utf8_lossy(),
-    timing: Timing.parse(days.of(text), start.of(text)),
+    timing,
     length: notation.parse_duration(duration.of(text)) else fail Problem.bad_duration,
     duration_text: duration.of(text).utf8_lossy(),
     days_at: days,

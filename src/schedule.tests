@@ -31,6 +31,26 @@ test "an unreadable line is noted, and the rest are still read" {
   ]
 }
 
+test "a name can't begin with a duration, whatever its size" {
+  word = each("5m", "90s", "1h30m", "30m1h", "007s", "0m", "30d", "99999999999999999999999d")
+  expect Schedule.parse("mon 02:00 1h {word}{each("", " backup", "\r\n")}").unreadable
+    == [Unreadable { line: 0, problem: :split_duration }]
+}
+
+test "a name may begin with anything else" {
+  word = each("7z", "3d-render", "30", "m", "ms", "5ms", "5M", "1h30", "1.5h", "-5m", "5m#1", "５m")
+  expect names("mon 02:00 1h {word} 30m") == ["{word} 30m"]
+}
+
+test "a fourth word that's a duration is blamed only if the third is one too" {
+  (line, problem) = each(
+    ("mon 02:00 0h 30m backup", Problem.split_duration),
+    ("mon 02:00 backup 30m", Problem.bad_duration),
+    ("mon fri 02:00 30m backup", Problem.bad_start),
+  )
+  expect Schedule.parse(line).unreadable == [Unreadable { line: 0, problem }]
+}
+
 test "a move changes its job's times, and nothing else in the file" {
   schedule =
     Schedule.parse("\u{feff} Mon-Fri \t00:00  45m a # was 00:00\r\n00:00 what\n\ndaily 2:00 5m b")

@@ -1,4 +1,4 @@
-// Why the words that a move writes give the moved runs.
+// Why the words that a move writes give the moved runs, and what form a readable word has.
 part of notation
 
 spec fn is_range_later(range: [u8], later: [u8], days_later: Size) -> Bool {
@@ -181,4 +181,13 @@ pub proof fn start_is_plain(word: [u8]) {
   prove grammar.is_plain_word(window)
 
   if interval is some(text) { seconds_are_plain(text, 0) }
+}
+
+proof fn seconds_have_the_form(text: [u8], at: Int) {
+  require 0 <= at < text.size, seconds_of(text, at) is not none
+  decreases text.size - at
+  claim grammar.has_duration_form(text[at..])
+
+  next = text.skip(at, digits) + 1
+  if next < text.size { seconds_have_the_form(text, next) }
 }
