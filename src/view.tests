@@ -361,3 +361,16 @@ test "a name can't begin with a duration, but may have one later or just look li
   listed = screen_after("e", contents)
   expect listed.contains("4: mon 02:00 10m 5m") and listed.contains("5: mon 02:00 10m 30d purge")
 }
+
+test "a file whose lines end in CR alone is reported, and one with CR LF is read" {
+  contents = "{each("", "# jobs\r")}mon 02:00 1h backup\rmon 02:10 10m report\r"
+  screen = screen_after("", contents)
+  expect screen.lines()[0].contains(" 0 jobs") and screen.contains("leaves out 1 line ")
+
+  listed = screen_after("e", contents)
+  expect listed.contains("1: {contents[..6]}") and listed.contains("lines must end in LF or CR LF")
+
+  mended = screen_after("", contents.replace("\r", "\r\n"))
+  expect mended.lines()[0].contains(" 2 jobs ") and mended.contains("Peak 2 at Mon 02:10")
+  expect not mended.contains("leaves out")
+}
