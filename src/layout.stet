@@ -14,6 +14,13 @@ pub spec fn lines_of(contents: [u8]) -> [[u8]] {
 
 const blanks = ascii_set(" \t\r\n")
 
+// Whether a CR is followed by anything but blanks and the line's end.
+pub spec fn has_stray_cr(line: [u8]) -> Bool {
+  any at, byte in line {
+    byte == '\r' and any later in at..line.size { not blanks.has(line[later]) }
+  }
+}
+
 // A word, with the blanks before it and all that follows it.
 pub spec data Word { gap: List<u8>, text: List<u8>, rest: List<u8> }
 
@@ -49,7 +56,7 @@ pub spec fn job_in(line: [u8]) -> JobLine? {
   days = nth_word(line, 0).text
   start = nth_word(line, 1).text
   if not has_words(line, 4) or not is_days(days) or repeat_of(start) is none { return none }
-  if grammar.has_duration_form(nth_word(line, 3).text) { return none }
+  if grammar.has_duration_form(nth_word(line, 3).text) or has_stray_cr(line) { return none }
   JobLine { days, start, length: try duration_of(nth_word(line, 2).text) }
 }
 

@@ -4,8 +4,8 @@ part proofs/schedule
 import ./grammar
 import ./job { Job, RunLength, running }
 import ./layout {
-  JobLine, Word, first_word, has_words, is_moved_line, with_times, job_in, job_positions, line_runs,
-  lines_of, nth_word,
+  JobLine, Word, first_word, has_stray_cr, has_words, is_moved_line, with_times, job_in,
+  job_positions, line_runs, lines_of, nth_word,
 }
 import ./notation { Problem, Timing, looks_like_duration }
 import ./week { Minute }
@@ -59,10 +59,11 @@ pub fn Schedule.parse(contents: [u8]) -> Schedule {
   claim result.lines.join("") == contents
   claim result.lines == lines_of(contents)
 
-  // No line is left out of the week without being reported, unless it's blank or a comment.
+  // No line is left out of the week without being reported, unless it's blank or a comment. A stray
+  // CR is reported even in a comment, since what follows it may be meant as another line.
   claim every line, text in result.lines {
     result.unreadable.any(each => each.line == line)
-      == (has_words(text, 1) and job_in(text) is none)
+      == (has_stray_cr(text) or (has_words(text, 1) and job_in(text) is none))
   }
 
   lines = split_lines(contents)

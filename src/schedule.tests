@@ -136,3 +136,35 @@ test "however its duration is spaced, a job gets all of that time or is reported
   expect schedule.unreadable.is_empty() == is_readable
   for each in schedule.jobs() { expect each.length == seconds.ceil_div(60) }
 }
+
+table Ending   | text: Str {
+  lf           | "\n"
+  cr_lf        | "\r\n"
+  cr           | "\r"
+  cr_cr_lf     | "\r\r\n"
+  lf_cr        | "\n\r"
+  cr_blanks_lf | "\r \t\n"
+}
+
+type Written = job | job_with_comment | comment | blank
+
+test "however its lines end, each job in a file is opened or is in a line that's reported" (
+  lines: List<(Written, Ending)>,
+) {
+  var contents = "", written = List<Text>()
+  for number, (kind, ending) in lines {
+    name = "<{number}>"
+    if kind is :job | :job_with_comment {
+      contents.add("mon 02:00 5m {name}")
+      written.push(name)
+    }
+
+    if kind is :comment | :job_with_comment { contents.add(" # note") }
+    contents.add(ending.text)
+  }
+
+  schedule = Schedule.parse(contents)
+  reported = schedule.unreadable.map(each => copy schedule.lines[each.line]).join("")
+  expect names(contents) == written.filter(name => not reported.contains(name))
+  if lines.all(((_, ending)) => ending.text.ends_with("\n")) { expect reported.is_empty() }
+}
