@@ -17,8 +17,6 @@
 - **Is it right to save by replacing the file?** That's why a crash never leaves half of one. But a hard
   link keeps the old times, and another program's write is lost if it comes in the save's last instant,
   or through a handle that it opened before the save. That falls short of rule 7.
-- **Should likely slips be reported?** A file whose lines end in CR alone is one long line, and gets no
-  warning.
 - **Should counts that fill their cells be shown?** Here they are, so at 80 columns 111 beside 11 looks
   like `11111`. A `+` would be clearer, but would hide every count from 100 up.
 
@@ -36,7 +34,8 @@
 6. The saved file gives the week that I saw on the screen, and a job counts as saved only when the
    file has its time.
 7. A save never leaves half a file, or overwrites what someone else wrote since I opened it.
-8. No part of a duration is taken for a job's name. Such a line is reported and left out of the grid.
+8. No part of a duration is taken for a job's name, and no job is lost behind a CR. Such a line is
+   reported and left out of the grid.
 
 ## Other rules
 - Seconds in a duration are rounded up to a minute. Runs start on whole minutes, so this changes no

@@ -121,7 +121,7 @@ pub fn Week.file(self) -> Text {
     text.add(" {job.times(@saved_shifts[index])}\t{job.length}m job{index} # {job.times(0)}\r\n")
   }
 
-  text + "Mon 00:00 1h 30m split\nMon 00:00 unreadable"
+  text + "Mon 00:00 1h 30m split\nMon 00:00 1h first\rMon 00:00 1h second\nMon 00:00 unreadable"
 }
 
 // `offered` is the move that the screen is offering, if there is one.

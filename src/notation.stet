@@ -19,6 +19,7 @@ pub table Problem | message: Str {
   bad_interval    | "expected whole minutes after the slash, from 1m to 24h"
   bad_duration    | "expected a duration such as 90s, 45m or 1h30m, up to 7d"
   split_duration  | "a duration is written as one word, like 1h30m"
+  bad_line_ending | "lines must end in LF or CR LF, and not in CR alone"
 }
 
 type Interval = Int where 1 <= it <= minutes_per_day

@@ -74,7 +74,13 @@ pub fn Schedule.parse(contents: [u8]) -> Schedule {
     invariant every each in entries { each.line < line and is_read_from(each, lines[each.line]) }
     invariant every at, each_text in lines {
       unreadable.any(each => each.line == at)
-        == (at < line and has_words(each_text, 1) and job_in(each_text) is none)
+        == (at < line
+          and (has_stray_cr(each_text) or (has_words(each_text, 1) and job_in(each_text) is none)))
+    }
+
+    if has_text_after_cr(text) {
+      unreadable.push(Unreadable { line, problem: :bad_line_ending })
+      continue
     }
 
     words = find_words(text)
@@ -210,7 +216,7 @@ fn split_lines(contents: [u8]) -> List<List<u8>> {
 }
 
 fn parse_entry(line: Size, text: [u8], words: [Span]) -> Entry {
-  proved require are_words_of(text, words)
+  proved require are_words_of(text, words), not has_stray_cr(text)
   claim succeeds == (job_in(text) is not none)
   claim if succeeds { result.line == line and is_read_from(result, text) }
 
@@ -238,6 +244,12 @@ fn Span.of(self, text: [u8]) -> [u8] { text[@start..@end] }
 
 const blanks = ascii_set(" \t\r\n")
 const byte_order_mark = "\u{feff}"
+
+fn has_text_after_cr(text: [u8]) -> Bool {
+  claim result == has_stray_cr(text)
+
+  text.skip(text.find_or_end('\r'), blanks) < text.size
+}
 
 spec fn are_words_of(text: [u8], words: [Span]) -> Bool {
   has_words(text, words.size)

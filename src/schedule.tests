@@ -20,6 +20,19 @@ test "files from other systems are read" {
   expect names(concat(["mon 02:00 5m caf", [0xe9]])) == ["caf\u{fffd}"]
 }
 
+test "a line with text after a CR is unreadable, whatever else it is" {
+  line =
+    each("mon 02:00 5m a\rb", "mon\r02:00 5m a", "mon 02:00 5m a\r # b", "\r#", "# a\r \tb", "a\rb")
+  schedule = Schedule.parse("{line}{each("", "\r", "\r\n")}")
+  expect schedule.entries.is_empty()
+  expect schedule.unreadable == [Unreadable { line: 0, problem: :bad_line_ending }]
+}
+
+test "a CR with only blanks after it is harmless" {
+  schedule = Schedule.parse("# a\r\r\n\r \nmon 02:00 5m a{each("\r", "\r \t\n", "\r\r\r\n")}")
+  expect schedule.entries.map(entry => entry.name) == ["a"] and schedule.unreadable.is_empty()
+}
+
 test "an unreadable line is noted, and the rest are still read" {
   schedule =
     Schedule.parse("mon 02:00 5m # no name\n0 2 * * * cron\nmon 02:00 soon a\nmon 02:00 5m b")
