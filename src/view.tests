@@ -55,6 +55,17 @@ test "a count that's too wide for its cell shows as +" {
   expect screen_after("", "daily 00:00/1m {length}m a").contains("Tue {shown.repeat(23)}")
 }
 
+test "neighboring counts don't run together" {
+  contents = "mon 02:00 10m a\n".repeat(111)
+    + "mon 03:00 10m b\n".repeat(11)
+    + "mon 04:00 10m c\n".repeat(99)
+  screen = screen_after("", contents)
+  expect screen.contains("Mon  ·  · [+]11 99  · ")
+  expect screen.contains("Mon 02:00–03:00 · 111 jobs, at most 111 at once")
+  expect screen_after(down, contents).contains("Mon  ·  ·  + 11 99  · ")
+  expect frame_after("", contents, (120, 24)).text().contains("[111] 11  99 ")
+}
+
 test "a busier cell is hotter" {
   expect background_of(frame_after(""), "[3]") == :numbered(214)
   expect background_of(frame_after(right), "[1]") == :numbered(17)
