@@ -272,3 +272,46 @@ test "a nudge that makes a pileup worse than red turns it magenta" {
   week = play([triple, Job { ..triple, after_midnight: 60 }], [:pick_next, :hour_later], :usual)
   expect week.colors(week.hour_counts()[1]).0 == 201
 }
+
+// Any narrower, and a cell is one column.
+type Columns = Int where 52 <= it <= 200
+type HourOfDay = Int where 0 <= it < 24
+type Hours = List<HourOfDay> where it.size <= 30
+type Power = Int where 0 <= it <= 4
+
+// Reads a row as a person would, who can't see where its cells end.
+fn read_counts(row: Str) -> List<Text> {
+  var spaced = ""
+  for letter in row.chars {
+    spaced.add(match letter {
+      '0'..='9' => "{letter}"
+      '+' | '·' => " {letter} "
+      else => " "
+    })
+  }
+
+  spaced.words().map(word => "{word}")
+}
+
+test "a row reads as its 24 counts, with + for just those that leave no gap" (
+  columns: Columns,
+  power: Power,
+  busier_hours: Hours,
+  is_picked: Bool,
+) {
+  // Every hour starts just short of needing another digit, and the busier ones then do.
+  base = Int(10).pow(power) - 1
+  var contents = if base == 0 { "" } else { "daily 00:00/1m {base}m base\n" }
+  for hour in busier_hours { contents.add("mon {hour}:00 5m extra\n") }
+
+  var program = Program { app: App.new("jobs", contents), session: ui.Session.new((columns, 24)) }
+  screen = program.frame_after(if is_picked { "j" } else { "" }).text()
+  room = columns - if columns >= 80 { 8 } else { 4 }
+  expected = List.filled_by(24, hour => {
+    count = base + busier_hours.count(each => each == hour)
+    width = if room < 72 { 2 } else { (hour + 1) * room / 24 - hour * room / 24 }
+    if count == 0 { "·" } else if "{count}".size < width { "{count}" } else { "+" }
+  })
+
+  expect read_counts(screen.lines()[2]) == expected
+}
