@@ -17,8 +17,6 @@
 - **Is it right to save by replacing the file?** That's why a crash never leaves half of one. But a hard
   link keeps the old times, and another program's write is lost if it comes in the save's last instant,
   or through a handle that it opened before the save. That falls short of rule 7.
-- **Should counts that fill their cells be shown?** Here they are, so at 80 columns 111 beside 11 looks
-  like `11111`. A `+` would be clearer, but would hide every count from 100 up.
 
 ## Rules that must always hold
 1. A cell shows the most jobs that really run at the same moment in it. Jobs that only share the
@@ -36,13 +34,15 @@
 7. A save never leaves half a file, or overwrites what someone else wrote since I opened it.
 8. No part of a duration is taken for a job's name, and no job is lost behind a CR. Such a line is
    reported and left out of the grid.
+9. No two counts in the grid can be taken for one number, since their digits never touch. That takes
+   52 columns or more, as on a narrower screen each cell is a single character.
 
 ## Other rules
 - Seconds in a duration are rounded up to a minute. Runs start on whole minutes, so this changes no
   count of jobs at once.
 - Every day has 24 hours. There are no time zones or daylight saving.
 - Red is the peak that the file had when it was opened, or 4 if that's less, and magenta is anything
-  higher. So the grid cools as the week flattens. A count that's too wide for its cell shows as `+`.
+  higher. So the grid cools as the week flattens.
 - The cursor wraps round the week. It stays put when a job moves, and the job stays picked.
 - The list cuts long names short. The picked job's is shown below it, up to twice the screen's width.
 - A suggestion is dropped by any other key that looks, picks, moves or saves. Of two starts that are as

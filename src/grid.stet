@@ -52,8 +52,11 @@ fn draw_cell(edit frame: Frame, app: App, hour: Hour, top: Int, rows: Size) {
   width = cell_width(frame, hour % hours_per_day)
   count = app.plan.hour_peak(hour)
 
+  // Unless it's the only one, a cell's last column has no digit, so that two counts can't touch.
+  room = max(width - 1, 1)
+
   // The number, the brackets and the dot keep the grid usable with no colors.
-  var label = count_text(count, width), style = heat.style(count, app.opening_peak)
+  var label = count_text(count, room), style = heat.style(count, app.opening_peak)
   if hour == app.cursor {
     style.bold = true
     if label.char_count() + 2 <= width { label = "[{label}]" } else { style.reverse = true }
@@ -78,6 +81,7 @@ pub fn count_text(count: Int, width: Int) -> Text {
   if count == 0 { "·" } else if digits.size <= width { digits } else { "+" }
 }
 
+// An odd blank goes on the right.
 fn centered(text: Str, width: Int) -> Text {
   text.pad_start((width + text.char_count()) / 2).pad_end(width)
 }

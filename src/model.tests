@@ -23,6 +23,10 @@ pub fn clock(minute: Int) -> Text {
   "{(minute.floor_mod(1440) / 60).zero_pad(2)}:{minute.floor_mod(60).zero_pad(2)}"
 }
 
+pub fn count_text(count: Int, largest_shown: Int) -> Text {
+  if count == 0 { "·" } else if count > largest_shown { "+" } else { "{count}" }
+}
+
 pub fn Job.times(self, shift: Int) -> Text {
   first = @first_day * 1440 + @after_midnight + shift
   days_word = match @more_days {

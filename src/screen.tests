@@ -8,10 +8,10 @@ import ./view
 
 with Fs, Disk, FileInfo, FileControl = FakeDisk.new()
 
-table Layout | columns: Int | rows: Int | margin: Int | rows_per_day: Int {
-  usual      | 80           | 24        | 8           | 1
-  large      | 140          | 42        | 8           | 3
-  narrow     | 52           | 24        | 4           | 1
+table Layout | columns: Int | rows: Int | margin: Int | rows_per_day: Int | largest_shown: Int {
+  usual      | 80           | 24        | 8           | 1                 | 99
+  large      | 140          | 42        | 8           | 3                 | 9999
+  narrow     | 52           | 24        | 4           | 1                 | 9
 }
 
 data Cell { number: Text, background: Color, color: Color, is_cursor: Bool, is_marked: Bool }
@@ -68,7 +68,7 @@ fn check_grid(frame: Frame, layout: Layout, week: Week) {
   for hour, cell in drawn_cells(frame, layout) {
     (background, color) = week.colors(counts[hour])
     expected = Cell {
-      number: if counts[hour] == 0 { "·" } else { "{counts[hour]}" },
+      number: model.count_text(counts[hour], layout.largest_shown),
       background: :numbered(background),
       color: :numbered(color),
       is_cursor: hour == week.cursor,
@@ -119,7 +119,7 @@ fn check_hour(frame: Frame, layout: Layout, week: Week) {
   for column in 0..60 / step {
     count = model.largest(minutes[column * step..(column + 1) * step])
     (letter, style) = timeline[column]
-    expect "{letter}" == if count == 0 { "·" } else if count > 9 { "+" } else { "{count}" }
+    expect "{letter}" == model.count_text(count, 9)
     expect style.background == :numbered(week.colors(count).0)
   }
 }

@@ -50,8 +50,8 @@ test "the hours and the days are named beside their cells" {
   expect screen.lines()[2..9].map(line => line[4..8]).join("") == "Mon Tue Wed Thu Fri Sat Sun "
 }
 
-test "a count that's too wide for its cell shows as +" {
-  (length, shown) = each((999, "999"), (1000, " + "))
+test "a count that would fill its cell shows as +" {
+  (length, shown) = each((99, "99 "), (100, " + "), (999, " + "), (1000, " + "))
   expect screen_after("", "daily 00:00/1m {length}m a").contains("Tue {shown.repeat(23)}")
 }
 
