@@ -3,6 +3,7 @@ import sockets { FakeSignals }
 import system { FakeDisk, FakeEnv, FakeLog, FakeStdin, FakeStdout }
 import tasks
 import unix { FakeTerminal }
+import extra/tui { Color }
 
 const nightly = "# Nightly\ndaily 02:00 30m backup\ndaily 02:00 10m logs\n"
 
@@ -104,4 +105,29 @@ test "bytes that aren't text, and other systems' line endings, survive a save" {
   Stdin.after(1s, "j.sq")
   Stdin.after(2s, "\x03")  // If the save were refused, q would wait for an answer.
   expect main() == 0 and Fs.files["jobs"] == concat(["\u{feff}mon 02:05", rest])
+}
+
+const sample: [u8] = embed "../sample.jobs"
+
+test "on a 16-color terminal, only the sample's worst hour has the legend's red" {
+  run_as_written()
+  Env.vars["TERM"] = "xterm"
+  Fs.files["jobs"] = copy sample
+  Stdin.after(2s, "q")
+  (_, drawn) = tasks.all(main, () => {
+    _ = tasks.sleep(1s)
+    copy Stdout.out
+  })
+
+  var screen = tui.Pane.new(80, 24, 0)
+  _ = screen.push(drawn)
+
+  // The days are on rows 2 to 8, and the legend is below them.
+  rows = screen.frame(0).runs()
+  red = Color.numbered(9)
+  red_texts = rows[2..=9].map(
+    row => row.filter(run => run.style.background == red).map(run => run.text).join("")
+  )
+  expect red_texts == ["", "", "", "[6]", "", "", "", " 6 "]
+  expect screen.frame(0).text().contains("Thu 02:00–03:00")
 }
