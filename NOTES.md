@@ -42,7 +42,8 @@
   count of jobs at once.
 - Every day has 24 hours. There are no time zones or daylight saving.
 - Red is the peak that the file had when it was opened, or 4 if that's less, and magenta is anything
-  higher. So the grid cools as the week flattens.
+  higher. So the grid cools as the week flattens. No other shade has a red background, in 16 colors or
+  in 256.
 - The cursor wraps round the week. It stays put when a job moves, and the job stays picked.
 - The list cuts long names short. The picked job's is shown below it, up to twice the screen's width.
 - A suggestion is dropped by any other key that looks, picks, moves or saves. Of two starts that are as

@@ -10,7 +10,8 @@ const white: u8 = 231
 const idle = shade(234, 240)
 const worse_than_before = shade(201, black)
 
-// From dark blue, through green and yellow, to red.
+// From dark blue, through green and yellow, to red. The last orange is a dark one, since a 16-color
+// terminal would show a bright one as the same red, or as the same yellow as the shade before it.
 const ramp = [
   shade(17, 110),
   shade(24, white),
@@ -18,7 +19,7 @@ const ramp = [
   shade(71, black),
   shade(184, black),
   shade(214, black),
-  shade(202, black),
+  shade(130, black),
   shade(160, white),
 ]
 

@@ -170,7 +170,7 @@ const shades: [(u8, u8); 8] = [
   (71, 16),
   (184, 16),
   (214, 16),
-  (202, 16),
+  (130, 16),
   (160, 231),
 ]
 
