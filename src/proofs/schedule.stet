@@ -40,28 +40,11 @@ proof fn new_times_read_back(line: [u8], days: [u8], start: [u8]) {
   prove nth_word(moved, 1) == Word { ..second, text: start }
 }
 
-proof fn stray_cr_is_in_the_rest(head: [u8], rest: [u8]) {
-  require not head.has('\r')
-  claim has_stray_cr(head + rest) == has_stray_cr(rest)
-
-  prove every at, byte in rest { (head + rest)[head.size + at] == byte }
-}
-
 // Any CR comes after the START word, in the part of the line that's kept.
 proof fn new_times_add_no_stray_cr(line: [u8], days: [u8], start: [u8]) {
   require has_words(line, 2), grammar.is_plain_word(days), grammar.is_plain_word(start)
   require not has_stray_cr(line)
   claim not has_stray_cr(with_times(line, days, start))
-
-  first = nth_word(line, 0)
-  second = nth_word(line, 1)
-  lead = line[..layout.mark_size(line)] + first.gap
-  head = lead + first.text + second.gap + second.text
-  prove line == head + second.rest
-  prove not blanks.has(line[head.size - 1])
-  prove not head.has('\r')
-  stray_cr_is_in_the_rest(head, second.rest)
-  stray_cr_is_in_the_rest(lead + days + second.gap + start, second.rest)
 }
 
 proof fn later_words_move_the_line(line: [u8], days: [u8], start: [u8], shift: Minute) {
