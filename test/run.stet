@@ -75,6 +75,18 @@ fn work_on_a_large_schedule() {
   if saved != "daily 00:05/1m 7d heavy\n" + rest { panic("the large file was saved wrongly") }
 }
 
+// With CR alone, all of these jobs are in one line.
+fn keep_large_unreadable_lines() {
+  unreadable =
+    "{"daily 00:00/1h 10m hourly\r".repeat(10_000)}\n" + "mon 02:00 1h 30m split\n".repeat(10_000)
+  saved = play(unreadable + "mon 03:10 10m report\n", [
+    ("", "leaves out 10,001 lines"),
+    ("e", "lines must end in LF or CR LF"),
+    ("e\t>s", "Saved"),
+  ])
+  if saved != unreadable + "mon 04:10 10m report\n" { panic("unreadable lines were saved wrongly") }
+}
+
 // The search takes longest for a job that's always running, or nearly. One has a better start.
 fn hold_down_b() {
   held = "b".repeat(400)
@@ -100,6 +112,7 @@ fn try_to_save_to_a_named_pipe() {
 fn main() {
   flatten_a_pileup()
   work_on_a_large_schedule()
+  keep_large_unreadable_lines()
   hold_down_b()
   try_to_save_to_a_named_pipe()
 }
