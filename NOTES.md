@@ -6,11 +6,12 @@
    week's end count where they land.
 2. Moving a job moves every one of its runs by the same amount, and no other job. The grid is never
    out of date.
-3. Undo puts the week back exactly as it was before the last move.
-4. A suggested move never raises the week's peak, and I'm told that nothing helps only when nothing
-   does.
-5. Saving changes only the times that I moved. My comments, spacing and unreadable lines stay, byte
-   for byte.
+3. Undo puts the week back exactly as it was before the last move, even if that puts a job outside its
+   windows.
+4. A suggested move never raises the week's peak, even to bring a job inside its windows. I'm told that
+   nothing helps only when no start anywhere does.
+5. Saving changes only the times that I moved. My limits, comments, spacing and unreadable lines
+   stay, byte for byte.
 6. The saved file gives the week that I saw on the screen, and a job counts as saved only when the
    file has its time.
 7. A save never leaves half a file, or overwrites a change that someone else made to the file after I
@@ -19,6 +20,9 @@
    reported and left out of the grid.
 9. No two counts in the grid can be taken for one number, since their digits never touch. That takes
    52 columns or more, as on a narrower screen each cell is a single character.
+10. No nudge or accepted offer moves a fixed job, or takes a job that fits its windows outside them.
+11. Every offer fits the job's windows, and is the best start that does.
+12. A job with no limit may be moved anywhere, and is never outside.
 
 ## Other rules
 - A job that overlaps itself counts once for each run, so one that starts every 5 minutes and takes 12
@@ -30,9 +34,22 @@
   higher. So the grid cools as the week flattens. No other shade has a red background, in 16 colors or
   in 256.
 - The cursor wraps round the week. It stays put when a job moves, and the job stays picked.
-- The list cuts long names short. The picked job's is shown below it, up to twice the screen's width.
-- A suggestion may be anywhere in the week, even on other days. It weighs whole minutes, so a job that
-  could only leave a `60s` neighbor for a `1s` one is told that nothing helps.
+- The list cuts long names short, and marks jobs as `[fixed]` or `[outside]`. The picked job's name is
+  shown below it, up to twice the screen's width, and its limit up to three times.
+- While any job is outside, a line below the list says how many are. Only a dialog can cover it.
+- A window's times are from `00:00` to `23:59`, so one that closes at midnight is `@18:00-00:00`, and
+  `@02:00-02:00` is 24 hours.
+- A line with a bad limit and another mistake gets the other one's reason.
+- A refused nudge says why, and leaves nothing to undo. A job that's outside can be nudged anywhere, but
+  once a nudge lands it inside, its windows hold it.
+- `w` goes through the outside jobs in the file's order, from the picked job. The cursor goes to the hour
+  in which the job's first run that doesn't fit starts, counting starts from Mon 00:00.
+- A suggestion may be anywhere in the week that the job's limit allows, even on other days. It weighs
+  whole minutes, so a job that could only leave a `60s` neighbor for a `1s` one is told that nothing
+  helps.
+- An offer that brings a job inside says so, and says if the job would be more crowded there.
+- With no offer, `b` gives one of five reasons: the job is fixed, nothing helps, its windows are in the
+  way, no start fits, or every start that fits would raise the week's peak.
 - A suggestion is dropped by any other key that looks, picks, moves or saves. Of two starts that are as
   good and as near, it's the later.
 - A job's days move with its start, so five minutes earlier, `mon-fri 00:00` is `sun-thu 23:55`.
@@ -48,6 +65,6 @@
   it changed then count as unsaved, wherever they're moved, until a save succeeds. Until then
   neither the old text nor the new one counts as someone else's change.
 - `q` asks about unsaved moves, and Ctrl-C and signals don't. However it ends, unsaved moves are listed
-  on standard error.
+  on standard error, each with its job's limit.
 - It exits with 0 after `q`, 130 after Ctrl-C, 1 if it can't read the file or use the terminal, and 2
   for a wrong command line.
