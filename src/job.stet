@@ -1,4 +1,5 @@
 // A recurring job, and the minutes at which it's running.
+import ./limit { Limit, allowed_starts }
 import ./week { Hour, Minute, minutes_per_hour, minutes_per_week, wrap }
 
 pub type RunLength = Int where 1 <= it <= minutes_per_week
@@ -9,6 +10,8 @@ pub data Job {
   length: RunLength,
   // How much later than `starts` every run has been moved.
   shift: Minute = 0,
+  // Its windows stay put when the job moves.
+  limit: Limit = :any_time,
 }
 
 // Whether a run is going at `minute`. It's over at the minute that it ends, and one that's still
@@ -65,6 +68,32 @@ pub fn Job.starts_of_runs_in(self, hour: Hour) -> List<Minute> {
     .map(start => wrap(start + @shift))
     .filter(start => touches(start, @length, hour))
     .sorted_by(start => wrap(start - (hour + 1) * minutes_per_hour))
+}
+
+// Whether every run would lie within the job's windows, if it were this much later.
+pub spec fn fits_if_moved(job: Job, later_by: Minute) -> Bool {
+  every start in job.starts {
+    job.limit.allows(wrap(start + job.shift + later_by), job.length)
+  }
+}
+
+// A job that doesn't fit is outside. One with no windows always fits.
+pub spec fn fits(job: Job) -> Bool { fits_if_moved(job, 0) }
+
+// When the first run that doesn't fit starts, counting from Monday 00:00.
+pub fn Job.first_run_outside(self) -> Minute? {
+  claim (result is none) == fits(self)
+  claim if result is some(first) {
+    not @limit.allows(first, @length)
+      and (any start in @starts { wrap(start + @shift) == first })
+      and every start in @starts {
+        wrap(start + @shift) >= first or @limit.allows(wrap(start + @shift), @length)
+      }
+  }
+
+  :windows(windows) = @limit else return none
+  is_allowed = allowed_starts(windows, @length)
+  @starts.map(start => wrap(start + @shift)).filter(start => not is_allowed[start]).min()
 }
 
 fn touches(start: Minute, length: RunLength, hour: Hour) -> Bool {
