@@ -1,6 +1,7 @@
 // What README.md says that a schedule's words mean. This is only for claims, and none of it runs.
 // It shares no code with the reader that's proved against it.
 import ./job { RunLength, going }
+import ./limit { Limit }
 import ./week { Minute }
 
 // Monday is 0.
@@ -156,5 +157,74 @@ pub spec fn are_words_later(
   is_days(new_days) and repeat_of(new_start) is not none and every minute in 0..10080 {
     runs_at(new_days, new_start, length, minute)
       == runs_at(days, start, length, (minute - shift).floor_mod(10080))
+  }
+}
+
+// Whether this word begins a limit, or another of its windows.
+pub spec fn has_at_sign(word: [u8]) -> Bool { word.size > 0 and word[0] == '@' }
+
+pub spec data Hours { opens: Int, closes: Int }
+
+// Such as "22:00-06:00".
+pub spec fn hours_of(text: [u8]) -> Hours? {
+  (opens, closes) = text.cut('-')
+  Hours { opens: try time_of(opens), closes: try time_of(try closes) }
+}
+
+pub spec data WrittenWindow { days: List<u8>, hours: Hours }
+
+// The window that begins at this word of a limit: @DAYS HOURS, @HOURS or @DAYS.
+pub spec fn window_at(words: [[u8]], at: Int) -> WrittenWindow? {
+  word = try words.get(at)
+  if not has_at_sign(word) { return none }
+
+  text = word[1..]
+  if words.get(at + 1) is some(next) and not has_at_sign(next) {
+    if not is_days(text) { return none }
+    return WrittenWindow { days: text, hours: try hours_of(next) }
+  }
+
+  if is_days(text) {
+    return WrittenWindow { days: text, hours: Hours { opens: 0, closes: 0 } }
+  }
+
+  WrittenWindow { days: "daily".bytes, hours: try hours_of(text) }
+}
+
+// A closing time that isn't later than the opening one is on the next day.
+pub spec fn window_has(window: WrittenWindow, minute: Minute) -> Bool {
+  Hours { opens, closes } = window.hours
+  day = minute / 1440
+  time = minute % 1440
+  if opens < closes { return has_day(window.days, day) and opens <= time < closes }
+  (has_day(window.days, day) and time >= opens)
+    or (has_day(window.days, (day + 6) % 7) and time < closes)
+}
+
+pub spec fn says_fixed(words: [[u8]]) -> Bool {
+  words.size == 1 and words[0].equals_no_case_ascii("@fixed")
+}
+
+// Whether this word begins a window, or is the second word of one.
+pub spec fn is_in_window(words: [[u8]], at: Int) -> Bool {
+  word = words.get(at) else return false
+  window_at(words, if has_at_sign(word) { at } else { at - 1 }) is not none
+}
+
+// Whether these words can be read as a job's limit. A job with no limit has none.
+pub spec fn is_limit(words: [[u8]]) -> Bool {
+  says_fixed(words) or every at in 0..words.size { is_in_window(words, at) }
+}
+
+// Whether `meant` is the limit that these words give.
+pub spec fn gives_limit(words: [[u8]], meant: Limit) -> Bool {
+  match meant {
+    :any_time => words.size == 0
+    :fixed => says_fixed(words)
+    :windows(windows) => words.size > 0 and not says_fixed(words) and every minute in 0..10080 {
+      limit.is_open(windows, minute) == any at in 0..words.size {
+        window_at(words, at) is some(window) and window_has(window, minute)
+      }
+    }
   }
 }

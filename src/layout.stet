@@ -49,6 +49,21 @@ pub spec fn has_words(line: [u8], count: Int) -> Bool {
   }
 }
 
+// All the words of a text, up to its comment.
+pub spec fn words_in(text: [u8]) -> [[u8]] {
+  decreases text.size
+
+  word = first_word(text)
+  if word.text.size == 0 or word.text[0] == '#' { return [] }
+  [word.text] + words_in(word.rest)
+}
+
+// After the duration, the first word that starts with @ begins the limit.
+pub spec fn limit_words(line: [u8]) -> [[u8]] {
+  words = words_in(nth_word(line, 2).rest)
+  words[(words.find_where(word => grammar.has_at_sign(word)) else words.size)..]
+}
+
 pub spec data JobLine { days: List<u8>, start: List<u8>, length: RunLength }
 
 // The job that a line describes. It's none for a comment, a blank line or one that can't be read.
@@ -57,6 +72,8 @@ pub spec fn job_in(line: [u8]) -> JobLine? {
   start = nth_word(line, 1).text
   if not has_words(line, 4) or not is_days(days) or repeat_of(start) is none { return none }
   if grammar.has_duration_form(nth_word(line, 3).text) or has_stray_cr(line) { return none }
+  if grammar.has_at_sign(nth_word(line, 3).text) { return none }
+  if not grammar.is_limit(limit_words(line)) { return none }
   JobLine { days, start, length: try duration_of(nth_word(line, 2).text) }
 }
 
@@ -92,9 +109,10 @@ pub spec fn describes(contents: [u8], jobs: [Job]) -> Bool {
     and every index, each in jobs { has_job(contents, index, each) }
 }
 
-// Whether the file's job with this index has the same runs as `expected`.
+// Whether the file's job with this index has the same runs and limit as `expected`.
 pub spec fn has_job(contents: [u8], index: Int, expected: Job) -> Bool {
   position = job_positions(lines_of(contents)).get(index) else return false
   line = lines_of(contents).get(position) else return false
-  every minute in 0..10080 { line_runs(line, minute) == running(expected, minute) }
+  grammar.gives_limit(limit_words(line), expected.limit)
+    and every minute in 0..10080 { line_runs(line, minute) == running(expected, minute) }
 }

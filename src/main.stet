@@ -49,7 +49,8 @@ fn run_on_screen(edit app: App) -> ui.Ending {
 fn list_unsaved(app: App) {
   for index in app.unsaved() {
     entry = app.schedule.entries[index]
-    line = "line {entry.line + 1}: {app.timing_text(index)} {entry.duration_text} {entry.name}"
+    var line = "line {entry.line + 1}: {app.timing_text(index)} {entry.duration_text} {entry.name}"
+    if entry.limit is not :any_time { line.add(" {entry.limit_text}") }
     Log.line("heatgrid: not saved: {system.unquoted_line(line)}")
   }
 }

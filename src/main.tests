@@ -82,6 +82,14 @@ test "moves that are abandoned leave the file alone, and are listed" {
   expect Log.lines == ["heatgrid: not saved: line 2: daily 02:05 30m backup"]
 }
 
+test "an abandoned move is listed with its job's limit" {
+  run_as_written()
+  Fs.files["jobs"] = copy "daily 02:00 30m backup @22:00-06:00 # nightly".bytes
+  Stdin.after(1s, "j.qd")
+  expect main() == 0
+  expect Log.lines == ["heatgrid: not saved: line 1: daily 02:05 30m backup @22:00-06:00"]
+}
+
 test "it doesn't quit if the save fails" {
   run_as_written()
   Fs.free_bytes = 0

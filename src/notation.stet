@@ -1,4 +1,5 @@
-// The words of a job's line, which is `DAYS START DURATION NAME`. README.md describes them.
+// The words of a job's line, which is `DAYS START DURATION NAME` and any limit. README.md describes
+// them.
 part proofs/notation
 
 import ./grammar {
@@ -6,6 +7,7 @@ import ./grammar {
   time_of, week_starts,
 }
 import ./job { RunLength }
+import ./limit { Limit, Window }
 import ./week {
   Minute, TimeOfDay, day_names, days_per_week, hours_per_day, minutes_per_day, minutes_per_hour,
   minutes_per_week, wrap,
@@ -20,6 +22,9 @@ pub table Problem | message: Str {
   bad_duration    | "expected a duration such as 90s, 45m or 1h30m, up to 7d"
   split_duration  | "a duration is written as one word, like 1h30m"
   bad_line_ending | "lines must end in LF or CR LF, and not in CR alone"
+  no_name         | "expected a name before the limit, as in backup @fixed"
+  bad_limit       | "expected @fixed, @22:00-06:00, @sat,sun or @mon-fri 00:00-07:00"
+  fixed_with_more | "expected @fixed alone, or else windows such as @22:00-06:00"
 }
 
 type Interval = Int where 1 <= it <= minutes_per_day
@@ -195,6 +200,43 @@ fn later_day(name: Str, days_later: Size) -> Text {
   }
 
   later
+}
+
+// `words` run from the first one that starts with @ to the comment. A job with no limit has none.
+pub fn parse_limit(words: [[u8]]) -> Limit {
+  claim succeeds == grammar.is_limit(words)
+  claim if succeeds { grammar.gives_limit(words, result) }
+
+  if words.is_empty() { return :any_time }
+  if words.any(word => word.equals_no_case_ascii("@fixed")) {
+    if words.size > 1 { fail Problem.fixed_with_more }
+    return :fixed
+  }
+
+  var windows = List<Window>(), at = 0
+  while at < words.size {
+    first = words[at].strip_prefix("@") else fail Problem.bad_limit
+    has_second = at + 1 < words.size and not words[at + 1].starts_with("@")
+    window = if has_second {
+      parse_window(first, words[at + 1])
+    } else {
+      parse_window(first, "00:00-00:00") else parse_window("daily", first)
+    }
+
+    windows.push(window else fail Problem.bad_limit)
+    at += if has_second { 2 } else { 1 }
+  }
+
+  :windows(Frozen.of(windows))
+}
+
+fn parse_window(days: [u8], hours: [u8]) -> Window? {
+  is_on_day = try parse_days(days)
+  (opening_text, closing_text) = hours.cut('-')
+  opens = try parse_time(opening_text)
+  closes = try parse_time(try closing_text)
+  length = if closes > opens { closes - opens } else { closes + minutes_per_day - opens }
+  Window { is_on_day, opens, length }
 }
 
 // Rounding up to a whole minute doesn't change which runs overlap, since they all start on one.

@@ -1,3 +1,5 @@
+import ./fixtures { window_on }
+
 fn starts_of(days: Str, start: Str) -> List<Minute> { Timing.parse(days, start).starts() }
 
 test "days are listed, or given as ranges that may pass Sunday" {
@@ -114,4 +116,58 @@ test "a byte that isn't text is refused, wherever it is in the words" {
   words[each(0..words.size)] = each(0x80, 0xe9, 0xff)
   (days, start) = words.cut(' ')
   expect Timing.parse(days, start else "") fails _
+}
+
+fn limit_of(text: Str) -> Limit { parse_limit(text.bytes.words().list()) }
+
+test "@fixed is read in any capitals" {
+  expect limit_of(each("@fixed", "@FIXED", "@Fixed")) == :fixed
+}
+
+test "a window has hours, days or both" {
+  (text, window) = each(
+    ("@22:00-06:00", window_on([0, 1, 2, 3, 4, 5, 6], 1320, 480)),
+    ("@Sat,SUN", window_on([5, 6], 0, 1440)),
+    ("@daily", window_on([0, 1, 2, 3, 4, 5, 6], 0, 1440)),
+    ("@mon-fri 0:00-7:00", window_on([0, 1, 2, 3, 4], 0, 420)),
+    ("@sun-mon 18:00-00:00", window_on([6, 0], 1080, 360)),
+    ("@wed 02:00-02:00", window_on([2], 120, 1440)),
+  )
+  expect limit_of(text) == :windows(Frozen.of([window]))
+}
+
+test "hours with their own @ are another window" {
+  expect limit_of("@sat @01:00-02:00 @sun 03:00-04:00 @mon") == :windows(Frozen.of([
+    window_on([5], 0, 1440),
+    window_on([0, 1, 2, 3, 4, 5, 6], 60, 60),
+    window_on([6], 180, 60),
+    window_on([0], 0, 1440),
+  ]))
+}
+
+test "wrong limits are refused" {
+  text = each(
+    "@",
+    "@ sat",
+    "@@sat",
+    "@ops",
+    "@22:00",
+    "@22:00-",
+    "@22:00-24:00",
+    "@22:00-06:00/1h",
+    "@sat,",
+    "@sat sun",
+    "@sat nightly",
+    "@sat 22:00",
+    "@sat@sun",
+    "@22:00-06:00 sat",
+    "@01:00-02:00 03:00-04:00",
+    "@sat 01:00-02:00 03:00-04:00",
+  )
+  expect limit_of("{each("", "@mon ")}{text}{each("", " @mon")}") fails :bad_limit
+}
+
+test "@fixed has to be alone" {
+  text = each("@fixed @sat", "@sat @FIXED", "@fixed @fixed", "@fixed 01:00-02:00")
+  expect limit_of(text) fails :fixed_with_more
 }

@@ -7,6 +7,7 @@ import ./layout {
   JobLine, Word, first_word, has_stray_cr, has_words, is_moved_line, with_times, job_in,
   job_positions, line_runs, lines_of, nth_word,
 }
+import ./limit { Limit }
 import ./notation { Problem, Timing, looks_like_duration }
 import ./week { Minute }
 
@@ -17,6 +18,9 @@ pub data Entry {
   timing: Timing,
   length: RunLength,
   duration_text: Text,
+  limit: Limit,
+  // The limit's words with a space between them. It's empty for a job with no limit.
+  limit_text: Text,
   days_at: Span,
   start_at: Span,
 }
@@ -45,6 +49,7 @@ spec fn is_read_from(entry: Entry, text: [u8]) -> Bool {
     start: entry.timing.start_word,
     length: entry.length,
   }
+    and grammar.gives_limit(layout.limit_words(text), entry.limit)
     and is_word_at(text, 0, entry.days_at)
     and is_word_at(text, 1, entry.start_at)
 }
@@ -97,9 +102,9 @@ pub fn Schedule.parse(contents: [u8]) -> Schedule {
   Schedule { lines, entries, unreadable }
 }
 
-// Whether this job, before any move, has the runs that the line describes.
+// Whether this job, before any move, has the runs and the limit that the line describes.
 spec fn is_job_of(text: [u8], job: Job) -> Bool {
-  every minute in 0..10080 {
+  grammar.gives_limit(layout.limit_words(text), job.limit) and every minute in 0..10080 {
     running(Job { ..job, shift: 0 }, minute) == line_runs(text, minute)
   }
 }
@@ -108,7 +113,11 @@ spec fn is_job_of(text: [u8], job: Job) -> Bool {
 pub fn Schedule.jobs(self) -> List<Job> {
   claim @has_jobs(result) and every each in result { each.shift == 0 }
 
-  @entries.map(entry => Job { starts: Frozen.of(entry.timing.starts()), length: entry.length })
+  @entries.map(entry => Job {
+    starts: Frozen.of(entry.timing.starts()),
+    length: entry.length,
+    limit: entry.limit,
+  })
 }
 
 // Whether `lines` are this file's, with each entry's times moved by its shift and no other change.
@@ -226,12 +235,19 @@ fn parse_entry(line: Size, text: [u8], words: [Span]) -> Entry {
     fail Problem.split_duration
   }
 
+  length = notation.parse_duration(duration.of(text)) else fail Problem.bad_duration
+  rest = words[3..].map(word => word.of(text))
+  name_words = rest.find_where(word => word.starts_with("@")) else rest.size
+  if name_words == 0 { fail Problem.no_name }
+
   Entry {
     line,
-    name: text[name.start..words[words.size - 1].end].utf8_lossy(),
+    name: text[name.start..words[2 + name_words].end].utf8_lossy(),
     timing,
-    length: notation.parse_duration(duration.of(text)) else fail Problem.bad_duration,
+    length,
     duration_text: duration.of(text).utf8_lossy(),
+    limit: notation.parse_limit(rest[name_words..]),
+    limit_text: rest[name_words..].join(" ").utf8_lossy(),
     days_at: days,
     start_at: start,
   }

@@ -64,6 +64,47 @@ test "a fourth word that's a duration is blamed only if the third is one too" {
   expect Schedule.parse(line).unreadable == [Unreadable { line: 0, problem }]
 }
 
+test "a word that starts with @ ends the name, and begins a limit that runs to the comment" {
+  endings = [
+    "mail ops@example.com",
+    "a # @fixed",
+    "b @FIXED",
+    "@fixed",
+    "c @ops",
+    "d @22:00",
+    "e @fixed @sat",
+    "f @sat nightly",
+  ]
+  schedule = Schedule.parse(endings.map(ending => "mon 02:00 10m {ending}\n").join(""))
+  expect schedule.entries.map(entry => entry.name) == ["mail ops@example.com", "a", "b"]
+  expect schedule.jobs().map(each => each.limit) == [:any_time, :any_time, :fixed]
+  expect schedule.unreadable == [
+    Unreadable { line: 3, problem: :no_name },
+    Unreadable { line: 4, problem: :bad_limit },
+    Unreadable { line: 5, problem: :bad_limit },
+    Unreadable { line: 6, problem: :fixed_with_more },
+    Unreadable { line: 7, problem: :bad_limit },
+  ]
+}
+
+test "a line with a bad limit and another mistake gets the other one's reason" {
+  (line, problem) = each(
+    ("mon 02:00 @fixed backup", Problem.bad_duration),
+    ("mon 02:00 backup @fixed", Problem.bad_duration),
+    ("mon 02:00 1h 30m @ops", Problem.split_duration),
+    ("mon 02:00 @fixed", Problem.too_few_words),
+  )
+  expect Schedule.parse(line).unreadable == [Unreadable { line: 0, problem }]
+}
+
+test "a move across midnight leaves the limit as it was written" {
+  rest = " 3h weekly  stats\t@Sun  @mon\t0:00-03:30  # @fixed\r\n"
+  schedule = Schedule.parse("sun 23:30{rest}")
+  expect schedule.entries[0].name == "weekly  stats"
+  expect schedule.entries[0].limit_text == "@Sun @mon 0:00-03:30"
+  expect schedule.revised([60]) == "mon 00:30{rest}".bytes
+}
+
 test "a move changes its job's times, and nothing else in the file" {
   schedule =
     Schedule.parse("\u{feff} Mon-Fri \t00:00  45m a # was 00:00\r\n00:00 what\n\ndaily 2:00 5m b")

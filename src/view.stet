@@ -94,15 +94,22 @@ fn header(app: App, is_wide: Bool) {
   })
 }
 
-// The list cuts names short, so this wraps. The limit on the name leaves room for the reply.
+// The list cuts names short, so this wraps. It still cuts a huge name or limit, to leave room for
+// the reply.
 fn picked_job(app: App, columns: Size) {
   index = app.picked else return ui.label("No job is picked.", style: muted)
   entry = app.schedule.entries[index]
   shift = app.plan.jobs[index].shift
   moved = if shift == 0 { "" } else { " ({week.shift_text(shift)})" }
+  limit = if entry.limit is :any_time {
+    ""
+  } else {
+    "  {tui.truncate(entry.limit_text, 3 * columns)}"
+  }
+
   ui.styled_text([
     tui.Run { text: "• {tui.truncate(entry.name, 2 * columns)}", style: Style { bold: true } },
-    tui.Run { text: "  {app.timing_text(index)} for {entry.duration_text}{moved}" },
+    tui.Run { text: "  {app.timing_text(index)} for {entry.duration_text}{moved}{limit}" },
   ])
 }
 

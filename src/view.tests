@@ -385,3 +385,18 @@ test "a file whose lines end in CR alone is reported, and one with CR LF is read
   expect mended.lines()[0].contains(" 2 jobs ") and mended.contains("Peak 2 at Mon 02:10")
   expect not mended.contains("leaves out")
 }
+
+test "the picked job's limit is shown with it" {
+  limit = each("@fixed", "@sat @mon 01:00-03:30")
+  expect screen_after("j", "mon 02:00 50m backup {limit} # why")
+    .contains("• backup  mon 02:00 for 50m  {limit}")
+}
+
+test "e shows the right form for a limit that can't be read" {
+  (ending, form) = each(
+    ("mail @ops", "expected @fixed, @22:00-06:00, @sat,sun or @mon-fri 00:00-07:00"),
+    ("@fixed", "expected a name before the limit, as in backup @fixed"),
+    ("a @fixed @sat", "expected @fixed alone, or else windows such as @22:00-06:00"),
+  )
+  expect screen_after("e", "mon 02:00 10m {ending}\n".repeat(each(1, 20))).contains(form)
+}
