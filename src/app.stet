@@ -1,6 +1,7 @@
 // The state of the interface, and what the user can do to it. It knows nothing about the screen.
 import io
 import ./advice { Suggestion }
+import ./job { fits, may_move }
 import ./layout
 import ./plan { Plan }
 import ./schedule { Schedule, revision_has_the_moved_jobs }
@@ -110,12 +111,20 @@ fn opening_reply(schedule: Schedule) -> Reply {
 pub fn App.perform(edit self, command: Command) {
   // Only a nudge, an undo or an accepted offer changes the week, and each does just what it says.
   claim match command {
-    :nudge(minutes) if old @picked is some(index) =>
-      @plan.is_after_move(old @plan, index, wrap(minutes))
+    :nudge(minutes)
+      if old @picked is some(index) and may_move(old @plan.jobs[index], wrap(minutes)) =>
+        @plan.is_after_move(old @plan, index, wrap(minutes))
     :accept if old @reply is :offer(index, suggestion) =>
       @plan.is_after_move(old @plan, index, suggestion.later_by)
     :undo => @plan.is_after_undo(old @plan)
     else => @plan == old @plan
+  }
+
+  // No command moves a fixed job or changes a limit, and only an undo can take a job outside.
+  claim every index, before in old @plan.jobs {
+    @plan.jobs[index].limit == before.limit
+      and (before.limit is not :fixed or @plan.jobs[index] == before)
+      and (command is :undo or not fits(before) or fits(@plan.jobs[index]))
   }
 
   // Whatever came before it, Enter never raises the week's peak, and it gives the peak that was
@@ -303,7 +312,12 @@ fn App.nudge(edit self, minutes: Int) {
   proved require @reply is :nothing
 
   index = @picked else return @ask_for_a_pick()
-  @plan.move(index, wrap(minutes))
+  refusal = @plan.jobs[index].refusal(wrap(minutes)) else return @plan.move(index, wrap(minutes))
+  @reply = :warning(match refusal {
+    :fixed => "Not moved: this job is fixed."
+    :run_outside(start) =>
+      "Not moved: a run at {week.moment_text(start)} would be outside this job's windows."
+  })
 }
 
 fn App.suggest(edit self) {

@@ -96,6 +96,23 @@ pub fn Job.first_run_outside(self) -> Minute? {
   @starts.map(start => wrap(start + @shift)).filter(start => not is_allowed[start]).min()
 }
 
+// A fixed job may never move, and one that fits may only land where it still does.
+pub spec fn may_move(job: Job, later_by: Minute) -> Bool {
+  job.limit is not :fixed and (fits_if_moved(job, later_by) or not fits(job))
+}
+
+pub type Refusal = fixed | run_outside(start: Minute)
+
+// Why the job can't be moved this much later, or none if it can.
+pub fn Job.refusal(self, later_by: Minute) -> Refusal? {
+  claim (result is none) == may_move(self, later_by)
+  claim (result is some(:fixed)) == (@limit is :fixed)
+
+  if @limit is :fixed { return :fixed }
+  if @first_run_outside() is not none { return none }
+  :run_outside(try @moved(later_by).first_run_outside())
+}
+
 fn touches(start: Minute, length: RunLength, hour: Hour) -> Bool {
   first = hour * minutes_per_hour
   first <= start < first + minutes_per_hour or wrap(first - start) < length

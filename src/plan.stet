@@ -1,5 +1,5 @@
 // The jobs as they've been moved so far, and how many are running at each minute.
-import ./job { Job, running }
+import ./job { Job, may_move, running }
 import ./week { Hour, Minute, minutes_per_hour, minutes_per_week }
 
 // How many runs of all these jobs are going at `minute`.
@@ -16,7 +16,9 @@ pub type Plan {
   claim @load.size == minutes_per_week
   // The counts are never out of date.
   claim every minute in 0..minutes_per_week { @load[minute] == load_at(@jobs, minute) }
-  claim every step in @history { step.index < @jobs.size }
+  claim every step in @history {
+    step.index < @jobs.size and @jobs[step.index].limit is not :fixed
+  }
 
 pub fn Plan.new(take jobs: List<Job>) -> Plan {
   claim result.jobs == old jobs and result.history.is_empty()
@@ -78,6 +80,7 @@ pub spec fn Plan.is_after_move(self, before: Plan, index: Size, later_by: Minute
 
 pub fn Plan.move(edit self, index: Size, later_by: Minute) {
   require index < @jobs.size
+  proved require may_move(@jobs[index], later_by)
   claim @is_after_move(old self, index, later_by)
 
   @history.push(Step { index, shift_before: @jobs[index].shift })
@@ -115,6 +118,7 @@ fn Plan.replace_job(edit self, index: Size, take replacement: Job) {
 // of moves followed by as many undos.
 pub fn undo_reverses_a_move(plan: Plan, index: Size, later_by: Minute) -> Bool {
   require index < plan.jobs.size
+  proved require may_move(plan.jobs[index], later_by)
   claim result
 
   var changed = copy plan

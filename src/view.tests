@@ -400,3 +400,46 @@ test "e shows the right form for a limit that can't be read" {
   )
   expect screen_after("e", "mon 02:00 10m {ending}\n".repeat(each(1, 20))).contains(form)
 }
+
+test "a fixed job can't be nudged, and there's nothing to undo" {
+  (key, contents) = (each("[", "]", ",", ".", "<", ">"), "daily 01:00 2h index @fixed")
+  screen = screen_after("j{key}", contents)
+  expect screen.contains("Not moved: this job is fixed.") and not screen.contains("unsaved")
+  expect screen_after("j{key}u", contents).contains("There's nothing to undo.")
+}
+
+test "a job that fits can be nudged until its last run ends as the window closes" {
+  contents = "mon-fri 08:00-17:00/1h 15m import @mon-fri 08:00-18:00"
+  for (key, run) in [("[", "Mon 07:59"), (">", "Mon 18:00")] {
+    screen = screen_after("j{key}", contents)
+    expect screen.contains("Not moved: a run at {run} would be outside this job's windows.")
+    expect not screen.contains("unsaved")
+    expect screen_after("j{key}u", contents).contains("There's nothing to undo.")
+  }
+
+  expect not screen_after("j{".".repeat(9)}", contents).contains("Not moved")
+  expect screen_after("j{".".repeat(10)}", contents).contains("Not moved: a run at Mon 17:50")
+  _ = screen_after("j{".".repeat(10)}s", contents)
+  expect Fs.files["jobs"] == "mon-fri 08:45-17:45/1h 15m import @mon-fri 08:00-18:00"
+}
+
+test "a job may be nudged across the week's end, where its windows join" {
+  contents = "sun 23:30 3h stats @sun @mon 00:00-03:30  # weekly"
+  expect screen_after("jb", contents).contains("No other start time helps stats.")
+  expect screen_after("j>]", contents).contains("Not moved: a run at Mon 00:31")
+  _ = screen_after("j>]s", contents)
+  expect Fs.files["jobs"] == "mon 00:30 3h stats @sun @mon 00:00-03:30  # weekly"
+}
+
+test "a nudge may hop between windows" {
+  contents = "mon 02:00 10m a @02:00-02:10 @03:00-03:10"
+  expect screen_after("j>", contents).contains("• a  mon 03:00")
+  expect screen_after("j.", contents).contains("Not moved")
+}
+
+test "a job that's outside is nudged freely until it lands inside, and undo puts it back" {
+  contents = "mon 01:00 10m a @02:00-03:00"
+  expect screen_after("j<,", contents).contains("• a  sun 23:55")
+  expect screen_after("j><", contents).contains("Not moved: a run at Mon 01:00")
+  expect screen_after("j><u<", contents).contains("• a  mon 00:00")
+}
