@@ -1,8 +1,9 @@
 // Finds a better start for one job, by trying every minute of the week.
-import ./job { Job, running }
+import ./job { Job, fits, fits_if_moved, running }
 import ./plan { Plan, load_at }
 import ./score {
-  Score, can_be_helped, distance_of, is_better, is_preferred, meetings, score_if_moved,
+  Score, can_be_helped, can_be_helped_inside, distance_of, is_better, is_preferred, meetings,
+  score_if_moved,
 }
 import ./week { Minute, minutes_per_week, wrap }
 
@@ -19,6 +20,11 @@ pub Crowding is Ordered
 
 // `peak` is the week's peak after the move.
 pub data Suggestion { later_by: Minute, peak: Int, before: Crowding, after: Crowding }
+
+// Why there's no suggestion. The last two are only for a job that's outside its windows.
+pub type Obstacle = fixed | nothing_helps | windows_in_the_way | nothing_fits | peak_would_rise
+
+pub type Advice = move(Suggestion) | stay(Obstacle)
 
 // How many runs would be going at `minute` if one job were moved.
 spec fn load_if_moved(jobs: [Job], index: Size, later_by: Minute, minute: Minute) -> Int {
@@ -46,47 +52,94 @@ spec fn score_of(crowding: Crowding) -> Score {
   }
 }
 
-// Returns the least crowded start, and of those the nearest, or none if that's the current one.
-pub fn suggest(plan: Plan, index: Size) -> Suggestion? {
+// What keeps this job from getting an offer in a week with this peak, if anything does.
+pub spec fn obstacle_to(jobs: [Job], index: Size, peak: Int) -> Obstacle? {
+  require index < jobs.size
+
+  job = jobs[index]
+  if job.limit is :fixed { return :fixed }
+  if fits(job) {
+    if can_be_helped_inside(jobs, index) { return none }
+    return if can_be_helped(jobs, index) { :windows_in_the_way } else { :nothing_helps }
+  }
+
+  if every later_by in 0..minutes_per_week { not fits_if_moved(job, later_by) } {
+    return :nothing_fits
+  }
+
+  is_possible = any later_by in 0..minutes_per_week {
+    fits_if_moved(job, later_by) and stays_within(jobs, index, later_by, peak)
+  }
+
+  if is_possible { none } else { :peak_would_rise }
+}
+
+// Finds the least crowded of the starts at which the job fits, and of those the nearest.
+pub fn suggest(plan: Plan, index: Size) -> Advice {
   require index < plan.jobs.size
 
+  spec job = plan.jobs[index]
+
+  // A suggestion never moves a fixed job, and always fits.
+  claim if result is :move(suggestion) {
+    job.limit is not :fixed and fits_if_moved(job, suggestion.later_by)
+  }
+
   // A suggestion never raises the week's peak.
-  claim if result is some(suggestion) {
+  claim if result is :move(suggestion) {
     stays_within(plan.jobs, index, suggestion.later_by, suggestion.peak)
       and suggestion.peak <= plan.peak()
   }
 
-  // No move of this job gives a lower peak than the suggested one, or if there's none, than now.
-  claim every other in 0..minutes_per_week {
-    reaches(plan.jobs, index, other, result?.peak else plan.peak())
+  // No move that the job's limit allows gives a lower peak than the suggested one, or if there's
+  // none, than now.
+  spec lowest_peak = if result is :move(suggestion) { suggestion.peak } else { plan.peak() }
+  claim job.limit is :fixed or every other in 0..minutes_per_week {
+    if fits_if_moved(job, other) { reaches(plan.jobs, index, other, lowest_peak) }
   }
 
-  // It says that nothing helps exactly when nothing does.
-  claim (result is not none) == can_be_helped(plan.jobs, index)
-
-  // A suggestion is a real gain, and its figures are true.
-  claim if result is some(suggestion) {
-    score_of(suggestion.before) == score_if_moved(plan.jobs, index, 0)
-      and score_of(suggestion.after) == score_if_moved(plan.jobs, index, suggestion.later_by)
-      and is_better(score_of(suggestion.after), score_of(suggestion.before))
+  // There's a suggestion exactly when nothing is in its way, and otherwise the reason is true.
+  claim match result {
+    :move(_) => obstacle_to(plan.jobs, index, plan.peak()) is none
+    :stay(obstacle) => obstacle_to(plan.jobs, index, plan.peak()) == obstacle
   }
 
-  // It's the nearest of the best.
-  claim if result is some(suggestion) {
-    every other in 0..minutes_per_week {
-      is_preferred(
-        suggestion.later_by,
-        score_of(suggestion.after),
-        other,
-        score_if_moved(plan.jobs, index, other),
-      )
+  // With no limit, it says that nothing helps exactly when nothing does, and never anything else.
+  claim if job.limit is :any_time {
+    if can_be_helped(plan.jobs, index) {
+      result is :move(_)
+    } else {
+      result is :stay(:nothing_helps)
     }
   }
+
+  // A suggestion is a real gain unless it brings the job inside, and its figures are true.
+  claim if result is :move(suggestion) {
+    score_of(suggestion.before) == score_if_moved(plan.jobs, index, 0)
+      and score_of(suggestion.after) == score_if_moved(plan.jobs, index, suggestion.later_by)
+      and (is_better(score_of(suggestion.after), score_of(suggestion.before)) or not fits(job))
+  }
+
+  // It's the nearest of the best that fit.
+  claim if result is :move(suggestion) {
+    every other in 0..minutes_per_week {
+      if fits_if_moved(job, other) {
+        is_preferred(
+          suggestion.later_by,
+          score_of(suggestion.after),
+          other,
+          score_if_moved(plan.jobs, index, other),
+        )
+      }
+    }
+  }
+
+  if plan.jobs[index].limit is :fixed { return :stay(:fixed) }
 
   own = plan.jobs[index].profile()
   others = List.filled_by(minutes_per_week, minute => plan.load[minute] - own[minute])
   options = crowding_by_shift(own, others)
-  later_by = nearest_best(options)
+  best = nearest_best(options, plan.jobs[index].fitting_moves())
   peak_of_others = others.max() else panic("the week isn't empty")
 
   // The lowest `worst` gives the lowest peak, and staying put is one of the options.
@@ -104,36 +157,56 @@ pub fn suggest(plan: Plan, index: Size) -> Suggestion? {
     minute => load_at(plan.jobs, wrap(minute)) - running(plan.jobs[index], wrap(minute))
   )
 
-  if later_by == 0 { return none }
+  later_by = best else return :stay(:nothing_fits)
+  before = options[0]
+  if later_by == 0 {
+    return :stay(
+      if options.any(option => option < before) { :windows_in_the_way } else { :nothing_helps }
+    )
+  }
 
   after = options[later_by]
-  Suggestion { later_by, peak: max(peak_of_others, after.worst), before: options[0], after }
+  peak = max(peak_of_others, after.worst)
+  if peak > plan.peak() { return :stay(:peak_would_rise) }
+  :move(Suggestion { later_by, peak, before, after })
 }
 
-// Of two that are as good and as near, it's the later start.
-fn nearest_best(options: [Crowding]) -> Minute {
-  require options.size == minutes_per_week
-  claim every option in options { options[result].worst <= option.worst }
+// Of two that are as good and as near, it's the later start. It's none if no move fits.
+fn nearest_best(options: [Crowding], is_fitting: [Bool]) -> Minute? {
+  require options.size == minutes_per_week, is_fitting.size == minutes_per_week
+  claim if result is some(best) { is_fitting[best] }
   claim every other in 0..minutes_per_week {
-    is_preferred(result, score_of(options[result]), other, score_of(options[other]))
+    if is_fitting[other] {
+      result is some(best)
+        and options[best].worst <= options[other].worst
+        and is_preferred(best, score_of(options[best]), other, score_of(options[other]))
+    }
   }
 
   var best: Minute = 0
   for distance in 1..=minutes_per_week / 2 {
     invariant distance_of(best) < distance
 
-    // Nearer starts were tried first, so only a less crowded one can take the best one's place.
+    // Nearer starts were tried first, so only a less crowded one can take a fitting one's place.
     invariant every other in 0..minutes_per_week {
-      if distance_of(other) < distance {
-        is_preferred(best, score_of(options[best]), other, score_of(options[other]))
+      if distance_of(other) < distance and is_fitting[other] {
+        is_fitting[best]
+          and is_preferred(best, score_of(options[best]), other, score_of(options[other]))
       }
     }
 
-    if options[distance] < options[best] { best = distance }
-    if options[minutes_per_week - distance] < options[best] { best = minutes_per_week - distance }
+    later = distance
+    earlier = minutes_per_week - distance
+    if is_fitting[later] and (not is_fitting[best] or options[later] < options[best]) {
+      best = later
+    }
+
+    if is_fitting[earlier] and (not is_fitting[best] or options[earlier] < options[best]) {
+      best = earlier
+    }
   }
 
-  best
+  if is_fitting[best] { best } else { none }
 }
 
 // Whether `worst` is the largest pileup that the job would be part of, or 0 if it never runs.

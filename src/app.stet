@@ -1,11 +1,10 @@
 // The state of the interface, and what the user can do to it. It knows nothing about the screen.
 import io
-import ./advice { Suggestion }
+import ./advice { Obstacle, Suggestion }
 import ./job { fits, may_move }
 import ./layout
 import ./plan { Plan }
 import ./schedule { Schedule, revision_has_the_moved_jobs }
-import ./score
 import ./storage
 import ./week { Hour, Minute, hours_per_week, minutes_per_hour, wrap }
 
@@ -26,9 +25,9 @@ pub type Reply =
   | note(Text)
   | warning(Text)
   | offer(index: Size, Suggestion)
-  | nothing_helps(index: Size)
+  | no_offer(index: Size, Obstacle)
 
-fn Reply.is_advice(self) -> Bool { self is :offer(_, _) | :nothing_helps(_) }
+fn Reply.is_advice(self) -> Bool { self is :offer(_, _) | :no_offer(_, _) }
 
 pub type Dialog = help | unreadable_lines | quit
 
@@ -63,11 +62,15 @@ pub type App {
   claim if @picked is some(index) { index < @plan.jobs.size }
   // An offer is always for the picked job, and for the week as it is now.
   claim if @reply is :offer(index, suggestion) {
-    @picked == index and index < @plan.jobs.size and advice.suggest(@plan, index) == suggestion
+    @picked == index
+      and index < @plan.jobs.size
+      and advice.suggest(@plan, index) == :move(suggestion)
   }
-  // The word that nothing helps is never stale either.
-  claim if @reply is :nothing_helps(index) {
-    @picked == index and index < @plan.jobs.size and not score.can_be_helped(@plan.jobs, index)
+  // The reason for making none is never stale either.
+  claim if @reply is :no_offer(index, obstacle) {
+    @picked == index
+      and index < @plan.jobs.size
+      and advice.obstacle_to(@plan.jobs, index, @plan.peak()) == obstacle
   }
 
 // The cursor starts on the worst pileup.
@@ -134,11 +137,11 @@ pub fn App.perform(edit self, command: Command) {
     @plan.peak() == suggestion.peak
   }
 
-  // There's an offer exactly when one was just asked for, and some move would help the picked job.
+  // There's an offer exactly when one was just asked for, and nothing is in the picked job's way.
   claim (@reply is :offer(_, _))
     == (command is :suggest
       and old @picked is some(index)
-      and score.can_be_helped(@plan.jobs, index))
+      and advice.obstacle_to(@plan.jobs, index, @plan.peak()) is none)
   claim command is :pick_next | :pick_previous | :undo or @picked == old @picked
 
   // A search can be slower than a key repeats, so there's none unless it's asked for and its answer
@@ -322,10 +325,9 @@ fn App.nudge(edit self, minutes: Int) {
 
 fn App.suggest(edit self) {
   index = @picked else return @ask_for_a_pick()
-  @reply = if advice.suggest(@plan, index) is some(suggestion) {
-    :offer(index, suggestion)
-  } else {
-    :nothing_helps(index)
+  @reply = match advice.suggest(@plan, index) {
+    :move(suggestion) => :offer(index, suggestion)
+    :stay(obstacle) => :no_offer(index, obstacle)
   }
 }
 

@@ -96,6 +96,19 @@ pub fn Job.first_run_outside(self) -> Minute? {
   @starts.map(start => wrap(start + @shift)).filter(start => not is_allowed[start]).min()
 }
 
+// For each move, by how much later it is, whether the job would fit after it.
+pub fn Job.fitting_moves(self) -> List<Bool> {
+  claim result.size == minutes_per_week
+  claim every later_by in 0..minutes_per_week { result[later_by] == fits_if_moved(self, later_by) }
+
+  :windows(windows) = @limit else return List.filled(minutes_per_week, true)
+  is_allowed = allowed_starts(windows, @length)
+  List.filled_by(
+    minutes_per_week,
+    later_by => @starts.all(start => is_allowed[wrap(start + @shift + later_by)]),
+  )
+}
+
 // A fixed job may never move, and one that fits may only land where it still does.
 pub spec fn may_move(job: Job, later_by: Minute) -> Bool {
   job.limit is not :fixed and (fits_if_moved(job, later_by) or not fits(job))

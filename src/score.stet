@@ -1,5 +1,5 @@
 // What README.md means by a better start. This is only for claims, and none of it runs.
-import ./job { Job, running }
+import ./job { Job, fits_if_moved, running }
 import ./plan { load_at }
 import ./week { Minute, minutes_per_week, wrap }
 
@@ -62,9 +62,17 @@ pub spec fn is_preferred(a: Minute, a_score: Score, b: Minute, b_score: Score) -
   if distance_of(a) != distance_of(b) { distance_of(a) < distance_of(b) } else { a <= b }
 }
 
-// Whether some move would leave this job less crowded.
+// Whether some move would leave this job less crowded, whatever its limit.
 pub spec fn can_be_helped(jobs: [Job], index: Size) -> Bool {
   index < jobs.size and any later_by in 0..minutes_per_week {
     is_better(score_if_moved(jobs, index, later_by), score_if_moved(jobs, index, 0))
+  }
+}
+
+// Whether one of those moves would also leave it within its windows.
+pub spec fn can_be_helped_inside(jobs: [Job], index: Size) -> Bool {
+  index < jobs.size and any later_by in 0..minutes_per_week {
+    fits_if_moved(jobs[index], later_by)
+      and is_better(score_if_moved(jobs, index, later_by), score_if_moved(jobs, index, 0))
   }
 }

@@ -1,7 +1,7 @@
 // How the screen is laid out, and what each key does.
 import extra/term_ui as ui
 import extra/tui { Style }
-import ./advice { Suggestion }
+import ./advice { Obstacle, Suggestion }
 import ./app { App, Command }
 import ./cell
 import ./dialogs
@@ -118,8 +118,7 @@ fn reply_line(app: App) {
     :nothing => ui.label("")
     :note(text) => ui.text(text)
     :warning(text) => ui.text(text, style: Style { color: :yellow, bold: true })
-    :nothing_helps(index) =>
-      ui.text("No other start time helps {app.schedule.entries[index].name}.")
+    :no_offer(index, obstacle) => ui.text(obstacle_text(obstacle, app.schedule.entries[index].name))
     :offer(index, suggestion) => {
       timing = app.timing_text(index, suggestion.later_by)
       style = Style { color: :green, bold: true }
@@ -127,25 +126,41 @@ fn reply_line(app: App) {
         "Better: {timing} ({week.shift_text(suggestion.later_by)}). Enter moves it there.",
         style: style,
       )
-      ui.text(benefit_text(suggestion, app.plan.peak()), style: Style { color: :green })
+      is_outside = app.plan.jobs[index].first_run_outside() is not none
+      inside = if is_outside { "That brings it inside its windows. " } else { "" }
+      ui.text(inside + effect_text(suggestion, app.plan.peak()), style: Style { color: :green })
     }
   }
 }
 
-// Names the most important thing that the move would improve.
-fn benefit_text(suggestion: Suggestion, peak: Int) -> Text {
+fn obstacle_text(obstacle: Obstacle, name: Str) -> Text {
+  match obstacle {
+    :fixed => "This job is fixed, so it has no other start time."
+    :nothing_helps => "No other start time helps {name}."
+    :windows_in_the_way => "This job's windows are in the way: every better start is outside them."
+    :nothing_fits => "No start fits this job's windows."
+    :peak_would_rise => "Every start that fits this job's windows would raise the week's peak."
+  }
+}
+
+// Names the most important thing that the move would change. It's for the better, unless the move
+// brings the job inside its windows.
+fn effect_text(suggestion: Suggestion, peak: Int) -> Text {
   if suggestion.peak < peak {
     return "The week's peak falls from {peak} to {suggestion.peak}."
   }
 
   Suggestion { before, after, .. } = suggestion
-  gain = if after.worst < before.worst {
-    "worst pileup falls from {before.worst} to {after.worst}"
-  } else if after.minutes_at_worst < before.minutes_at_worst {
-    "time at {after.worst} at once falls from {minutes_text(before.minutes_at_worst)} to {minutes_text(after.minutes_at_worst)}"
+  if after == before { return "The peak stays {peak}." }
+
+  goes = if after < before { "falls" } else { "rises" }
+  change = if after.worst != before.worst {
+    "worst pileup {goes} from {before.worst} to {after.worst}"
+  } else if after.minutes_at_worst != before.minutes_at_worst {
+    "time at {after.worst} at once {goes} from {minutes_text(before.minutes_at_worst)} to {minutes_text(after.minutes_at_worst)}"
   } else {
-    "overlap with others falls from {minutes_text(before.overlap)} to {minutes_text(after.overlap)}"
+    "overlap with others {goes} from {minutes_text(before.overlap)} to {minutes_text(after.overlap)}"
   }
 
-  "The peak stays {peak}, but this job's {gain}."
+  "The peak stays {peak}, but this job's {change}."
 }

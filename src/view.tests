@@ -443,3 +443,52 @@ test "a job that's outside is nudged freely until it lands inside, and undo puts
   expect screen_after("j><", contents).contains("Not moved: a run at Mon 01:00")
   expect screen_after("j><u<", contents).contains("• a  mon 00:00")
 }
+
+test "b offers the best start that fits, and leaves a fixed job alone" {
+  contents = "daily 02:00 50m backup @01:00-03:30\ndaily 01:00 2h index @fixed\n"
+  offered = screen_after("jb", contents)
+  expect offered.contains("Better: daily 02:40 (40m later).") and not offered.contains("brings")
+  expect screen_after("jb", contents.replace(" @01:00-03:30", "")).contains("Better: daily 03:00")
+  expect screen_after("jb\r]", contents).contains("Not moved: a run at Mon 02:41")
+  expect screen_after("jb\r]b", contents).contains("This job's windows are in the way")
+  expect screen_after("jb\r]bjb", contents).contains("This job is fixed")
+
+  keys = "jb\r]bj[],.<>b\rs"
+  expect screen_after(keys, contents).contains("Saved the new times of 1 job.")
+  expect Fs.files["jobs"] == "daily 02:40 50m backup @01:00-03:30\ndaily 01:00 2h index @fixed\n"
+  expect screen_after("{keys}u", contents).contains("backup is back at daily 02:00.")
+}
+
+test "an offer may be on other days, unless the windows name them" {
+  contents = "mon-fri 00:00 40m export @00:00-07:00\nmon 00:00 7h rebuild"
+  expect screen_after("jb", contents).contains("Better: tue-sat 00:00 (1d later).")
+  screen = screen_after("jb", contents.replace("@", "@mon-fri "))
+  expect screen.contains("windows are in the way") and not screen.contains("Better")
+}
+
+test "a job that's outside is offered a start inside, unless that raises the week's peak" {
+  contents = "mon 12:00 1h report @mon 02:00-03:00\nmon 02:00 1h backup\n"
+  refused = screen_after("{right.repeat(10)}jb\r", contents)
+  expect refused.contains("• report  mon 12:00") and not refused.contains("unsaved")
+  expect screen_after("{right.repeat(10)}jb", contents)
+    .contains("Every start that fits this job's windows would raise the week's peak.")
+
+  busier = contents + "fri 09:00 1h a\n".repeat(2)
+  keys = "{up.repeat(4)}{right.repeat(3)}jb"
+  offered = without_blanks(screen_after(keys, busier))
+  expect offered.contains(without_blanks("Better: mon 02:00 (10h earlier)."))
+  expect offered.contains(without_blanks("That brings it inside its windows. The peak stays 2,"))
+  expect offered.contains(without_blanks("but this job's worst pileup rises from 1 to 2."))
+  expect screen_after("{keys}\r", busier).contains("Peak 2 at Mon 02:00")
+}
+
+test "an offer that brings a job inside says what it does to the peak" {
+  (other, effect) =
+    each(("", "The peak stays 1."), ("tue 12:00 1h other", "The week's peak falls from 2 to 1."))
+  expect screen_after("jb", "tue 12:00 1h vacuum @22:00-06:00\n{other}")
+    .contains("That brings it inside its windows. {effect}")
+}
+
+test "b says so if no start fits" {
+  expect screen_after("jb", "mon 03:00 2h scrub @03:00-04:59").contains("No start fits")
+}
