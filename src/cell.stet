@@ -77,10 +77,22 @@ fn draw_job(edit frame: Frame, app: App, index: Size, row: Int, timeline: Timeli
   name_end = if has_room_for_runs { timeline.left - run_columns } else { timeline.left }
   is_picked = app.picked == index
   if is_picked { frame.put(0, row, "•", Style { bold: true }) }
-  frame.put(2, row, tui.truncate(entry.name, name_end - 3), Style {
+
+  // The name gives way to the mark, which has to be seen without color.
+  mark = if app.plan.is_outside[index] {
+    " [outside]"
+  } else if job.limit is :fixed {
+    " [fixed]"
+  } else {
+    ""
+  }
+
+  frame.put(2, row, tui.truncate(entry.name, max(name_end - 3 - mark.size, 0)), Style {
     bold: is_picked,
     reverse: is_picked,
   })
+
+  frame.append(mark, if job.limit is :fixed { muted } else { Style { color: :yellow } })
 
   if has_room_for_runs {
     starts = job.starts_of_runs_in(app.cursor)

@@ -1,5 +1,5 @@
 // The jobs as they've been moved so far, and how many are running at each minute.
-import ./job { Job, may_move, running }
+import ./job { Job, fits, may_move, running }
 import ./week { Hour, Minute, minutes_per_hour, minutes_per_week }
 
 // How many runs of all these jobs are going at `minute`.
@@ -11,11 +11,15 @@ pub data Step { index: Size, shift_before: Minute }
 pub type Plan {
   pub readonly jobs: List<Job>,
   pub readonly load: List<Int>,
+  // For each job, whether it's outside its windows. This is kept because every frame counts them.
+  pub readonly is_outside: List<Bool>,
   pub readonly history: List<Step> = [],
 }
   claim @load.size == minutes_per_week
   // The counts are never out of date.
   claim every minute in 0..minutes_per_week { @load[minute] == load_at(@jobs, minute) }
+  claim @is_outside.size == @jobs.size
+  claim every index, each in @jobs { @is_outside[index] == not fits(each) }
   claim every step in @history {
     step.index < @jobs.size and @jobs[step.index].limit is not :fixed
   }
@@ -29,10 +33,17 @@ pub fn Plan.new(take jobs: List<Job>) -> Plan {
     load = List.filled_by(minutes_per_week, minute => load[minute] + profile[minute])
   }
 
-  Plan { jobs, load }
+  is_outside = jobs.map(each => each.first_run_outside() is not none)
+  Plan { jobs, load, is_outside }
 }
 
 pub fn Plan.shifts(self) -> List<Minute> { @jobs.map(each => each.shift) }
+
+pub fn Plan.outside_count(self) -> Int {
+  claim result == @jobs.count(each => not fits(each))
+
+  @is_outside.count(is_outside => is_outside)
+}
 
 // The most runs that are going at the same moment, in the whole week.
 pub fn Plan.peak(self) -> Int {
@@ -111,6 +122,7 @@ fn Plan.replace_job(edit self, index: Size, take replacement: Job) {
   before = @jobs[index].profile()
   after = replacement.profile()
   @load = List.filled_by(minutes_per_week, minute => @load[minute] - before[minute] + after[minute])
+  @is_outside[index] = replacement.first_run_outside() is not none
   @jobs[index] = replacement
 }
 

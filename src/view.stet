@@ -24,6 +24,7 @@ pub fn show(edit app: App) {
     })
 
     cell.show(app)
+    outside_notice(app.plan.outside_count())
     picked_job(app, columns)
     reply_line(app)
     ui.label(
@@ -94,6 +95,14 @@ fn header(app: App, is_wide: Bool) {
   })
 }
 
+// This comes before the picked job and the reply, so that long ones can't push it off the screen.
+fn outside_notice(count: Int) {
+  if count == 0 { return }
+
+  jobs = count.with_noun("job is outside its windows", "jobs are outside their windows")
+  ui.label("{jobs}.", style: Style { color: :yellow })
+}
+
 // The list cuts names short, so this wraps. It still cuts a huge name or limit, to leave room for
 // the reply.
 fn picked_job(app: App, columns: Size) {
@@ -110,6 +119,10 @@ fn picked_job(app: App, columns: Size) {
   ui.styled_text([
     tui.Run { text: "• {tui.truncate(entry.name, 2 * columns)}", style: Style { bold: true } },
     tui.Run { text: "  {app.timing_text(index)} for {entry.duration_text}{moved}{limit}" },
+    tui.Run {
+      text: if app.plan.is_outside[index] { " [outside]" } else { "" },
+      style: Style { color: :yellow },
+    },
   ])
 }
 
@@ -126,8 +139,7 @@ fn reply_line(app: App) {
         "Better: {timing} ({week.shift_text(suggestion.later_by)}). Enter moves it there.",
         style: style,
       )
-      is_outside = app.plan.jobs[index].first_run_outside() is not none
-      inside = if is_outside { "That brings it inside its windows. " } else { "" }
+      inside = if app.plan.is_outside[index] { "That brings it inside its windows. " } else { "" }
       ui.text(inside + effect_text(suggestion, app.plan.peak()), style: Style { color: :green })
     }
   }

@@ -492,3 +492,41 @@ test "an offer that brings a job inside says what it does to the peak" {
 test "b says so if no start fits" {
   expect screen_after("jb", "mon 03:00 2h scrub @03:00-04:59").contains("No start fits")
 }
+
+test "the hour's list marks fixed jobs and outside ones, however long their names are" {
+  tail = each("", "-long".repeat(20))
+  contents = ["a{tail} @fixed", "b{tail} @sat", "c{tail} @mon", "d{tail}"]
+    .map(ending => "mon 02:00 10m {ending}\n")
+    .join("")
+  screen = frame_after("", contents, (each(52, 80, 140), 24)).text()
+  marks = ["│  a", "│  b", "│  c", "│  d"].map(
+    start => line_with(screen, start).cut('[').1?.cut(']').0 else ""
+  )
+  expect marks == ["fixed", "outside", "", ""]
+}
+
+test "the marks and the count of outside jobs follow a move and its undo" {
+  contents = "mon 01:30 1h a @02:00-04:00"
+  outside = screen_after(each("j", "j>u"), contents)
+  expect outside.contains("1 job is outside its windows.") and outside.contains("a [outside]")
+  expect outside.contains("for 1h  @02:00-04:00 [outside]")
+  expect not screen_after("j>{right}", contents).contains("outside")
+}
+
+test "a job that's outside counts in the grid, and can be saved" {
+  screen = screen_after("j.s", "mon 02:00 1h a @sat\nmon 02:00 1h b @fixed")
+  expect screen.contains("Peak 2 at Mon 02:05") and screen.contains("1 job is outside")
+  expect Fs.files["jobs"] == "mon 02:05 1h a @sat\nmon 02:00 1h b @fixed"
+}
+
+test "the count of outside jobs is shown beside any reply, however long the job's line is" {
+  (keys, reply) = each(
+    ("", "leaves out 20 lines"),
+    ("e", "Saving keeps these"),
+    ("j.b", "inside its windows."),
+    ("j.u", "Undone: "),
+  )
+  job = "mon,tue,wed 02:00-03:00/30m 5m {"long ".repeat(each(1, 500))}{"@12:00-14:00 ".repeat(each(1, 500))}\n"
+  screen = screen_after(keys, job.repeat(2) + "junk\n".repeat(20))
+  expect screen.contains("2 jobs are outside their windows.") and screen.contains(reply)
+}
