@@ -13,6 +13,7 @@ pub type Command =
   | look_at_peak
   | pick_next
   | pick_previous
+  | pick_outside
   | nudge(minutes: Int)
   | undo
   | suggest
@@ -142,7 +143,7 @@ pub fn App.perform(edit self, command: Command) {
     == (command is :suggest
       and old @picked is some(index)
       and advice.obstacle_to(@plan.jobs, index, @plan.peak()) is none)
-  claim command is :pick_next | :pick_previous | :undo or @picked == old @picked
+  claim command is :pick_next | :pick_previous | :pick_outside | :undo or @picked == old @picked
 
   // A search can be slower than a key repeats, so there's none unless it's asked for and its answer
   // isn't showing already.
@@ -154,6 +155,7 @@ pub fn App.perform(edit self, command: Command) {
     :look_at_peak => @look_at_next_peak()
     :pick_next => @pick(@plan.jobs_in(@cursor))
     :pick_previous => @pick(@plan.jobs_in(@cursor).reversed())
+    :pick_outside => @pick_outside()
     :nudge(minutes) => @nudge(minutes)
     :undo => @undo()
     :suggest => if last_reply.is_advice() { @reply = last_reply } else { @suggest() }
@@ -309,6 +311,20 @@ fn App.pick(edit self, listed: [Size]) {
 
   position = listed.find_where(index => @picked == index)
   @picked = listed[if position is some(at) { (at + 1) % listed.size } else { 0 }]
+}
+
+// Picks the next job that's outside its windows, and looks at its first run that doesn't fit.
+fn App.pick_outside(edit self) {
+  proved require @reply is :nothing
+
+  index = @plan.next_outside(if @picked is some(picked) { picked + 1 } else { 0 }) else {
+    @reply = :note("No job is outside its windows.")
+    return
+  }
+
+  start = @plan.jobs[index].first_run_outside() else panic("the job is outside")
+  @picked = index
+  @cursor = start / minutes_per_hour
 }
 
 fn App.nudge(edit self, minutes: Int) {

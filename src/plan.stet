@@ -45,6 +45,24 @@ pub fn Plan.outside_count(self) -> Int {
   @is_outside.count(is_outside => is_outside)
 }
 
+// The first outside job from this position on, or else the first of all.
+pub fn Plan.next_outside(self, from: Size) -> Size? {
+  require from <= @jobs.size
+  claim (result is none) == every each in @jobs { fits(each) }
+  claim if result is some(found) {
+    found < @jobs.size and not fits(@jobs[found]) and every index, each in @jobs {
+      is_passed = if from <= found { from <= index < found } else { from <= index or index < found }
+      if is_passed { fits(each) }
+    }
+  }
+
+  if @is_outside[from..].find(true) is some(further) {
+    from + further
+  } else {
+    @is_outside.find(true)
+  }
+}
+
 // The most runs that are going at the same moment, in the whole week.
 pub fn Plan.peak(self) -> Int {
   claim every minute in 0..minutes_per_week { load_at(@jobs, minute) <= result }

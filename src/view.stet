@@ -47,6 +47,7 @@ table command_for(key: tui.Key, mods: tui.Mods) -> Command? {
   :char('j') | :plain => :pick_next
   :tab       | :shift => :pick_previous
   :char('k') | :plain => :pick_previous
+  :char('w') | :plain => :pick_outside
   :char('[') | :plain => :nudge(-1)
   :char(']') | :plain => :nudge(1)
   :char(',') | :plain => :nudge(-5)
@@ -100,7 +101,7 @@ fn outside_notice(count: Int) {
   if count == 0 { return }
 
   jobs = count.with_noun("job is outside its windows", "jobs are outside their windows")
-  ui.label("{jobs}.", style: Style { color: :yellow })
+  ui.label("{jobs}. Press w to pick the next.", style: Style { color: :yellow })
 }
 
 // The list cuts names short, so this wraps. It still cuts a huge name or limit, to leave room for

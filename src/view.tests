@@ -232,7 +232,7 @@ test "b offers a better time, and Enter takes it" {
 }
 
 test "an offer can't be accepted after another command" {
-  key = each(".", "u", "j", right)
+  key = each(".", "u", "j", "w", right)
   expect screen_after("j]b{key}\r").lines()[..10] == screen_after("j]{key}").lines()[..10]
 }
 
@@ -529,4 +529,42 @@ test "the count of outside jobs is shown beside any reply, however long the job'
   job = "mon,tue,wed 02:00-03:00/30m 5m {"long ".repeat(each(1, 500))}{"@12:00-14:00 ".repeat(each(1, 500))}\n"
   screen = screen_after(keys, job.repeat(2) + "junk\n".repeat(20))
   expect screen.contains("2 jobs are outside their windows.") and screen.contains(reply)
+}
+
+test "w leads to each outside job, to be moved inside" {
+  contents =
+    "tue 12:00 1h vacuum @22:00-06:00\nmon,wed 03:00 2h scrub @mon 03:00-05:00 @wed 03:00-04:00"
+  (keys, shown, count) = each(
+    ("", "No job is picked.", "2 jobs are outside"),
+    ("w", "• vacuum  tue 12:00", "2 jobs are outside"),
+    ("w", "Tue 12:00–13:00", "2 jobs are outside"),
+    ("wb", "Better: tue 05:00 (7h earlier).", "2 jobs are outside"),
+    ("wb\r", "• vacuum  tue 05:00", "1 job is outside"),
+    ("wb\rw", "• scrub  mon,wed 03:00", "1 job is outside"),
+    ("wb\rw", "Wed 03:00–04:00", "1 job is outside"),
+    ("wb\rwb", "No start fits this job's windows.", "1 job is outside"),
+    ("wb\rwb.", "• scrub  mon,wed 03:05", "1 job is outside"),
+    ("wb\rwb.uu", "vacuum is back at tue 12:00.", "2 jobs are outside"),
+  )
+  screen = screen_after(keys, contents)
+  expect screen.contains(shown) and screen.contains(count)
+  if keys.ends_with("uu") { expect not screen.contains("unsaved") }
+}
+
+test "w goes on from the picked job in the file's order, and wraps round" {
+  contents = "fri 09:00 1h a @sat\nmon 02:00 1h b\nmon 05:00 1h c @sat\ntue 02:00 1h d @fixed"
+  (keys, name) = each(("w", "a"), ("ww", "c"), ("www", "a"), ("jw", "c"), ("{down}jw", "a"))
+  expect screen_after(keys, contents).contains("• {name}  ")
+  expect screen_after("ww", "fri 09:00 1h a @sat") == screen_after("w", "fri 09:00 1h a @sat")
+}
+
+test "w looks where the first run that doesn't fit starts, counting from Monday" {
+  expect screen_after("w", "sun 23:30 2h a @sun").contains("Sun 23:00–00:00")
+  expect screen_after("w", "sun 20:00/6h 5m a @sat").contains("Mon 02:00–03:00")
+  expect screen_after("w>w", "wed,sun 23:30 5m a @sat").contains("Mon 00:00–01:00")
+}
+
+test "w says so if no job is outside" {
+  screen = screen_after("jw", each("mon 02:00 10m b @FIXED\nmon 02:00 10m c @ops", "", night))
+  expect screen.contains("No job is outside its windows.")
 }
