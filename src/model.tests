@@ -5,6 +5,12 @@ type NightMinute = Int where -90 <= it <= 150
 type Repeats = Int where 0 <= it <= 2
 type Minutes = Int where 1 <= it <= 100
 
+type Slack = Int where -6 <= it <= 70
+
+// A window is drawn around the job's first day of runs, so that nudges often reach its edges.
+pub data Window { slack_before: Slack, slack_after: Slack, is_daily: Bool = false }
+pub type Limit = any_time | fixed | window(Window)
+
 // Jobs start around midnight, so that they often meet, and cross into another day or week.
 pub data Job {
   first_day: Day,
@@ -13,6 +19,7 @@ pub data Job {
   repeats: Repeats = 0,
   interval: Minutes = 1,
   length: Minutes,
+  limit: Limit = :any_time,
 }
 
 const days: [Str; 7] = ["Mon", "Tue", "Wed", "Thu", "Fri", "Sat", "Sun"]
@@ -55,6 +62,36 @@ pub fn Job.minutes(self, shift: Int) -> List<Int> {
   @starts(shift).flat_map(start => List.filled_by(@length, elapsed => (start + elapsed) % 10080))
 }
 
+// When the window first opens and closes, in minutes from Monday 00:00.
+fn Job.window_ends(self, window: Window) -> (Int, Int) {
+  first = @first_day * 1440 + @after_midnight
+  opens = first - window.slack_before
+  (opens, max(first + @repeats * @interval + @length + window.slack_after, opens + 1))
+}
+
+pub fn Job.limit_text(self) -> Text {
+  :window(window) = @limit else return if @limit is :fixed { "@fixed" } else { "" }
+  (opens, closes) = @window_ends(window)
+  days_word = "{day_name(opens)}-{day_name(opens + @more_days * 1440)} "
+  "@{if window.is_daily { "" } else { days_word }}{clock(opens)}-{clock(closes)}"
+}
+
+// When each run that doesn't fit starts.
+pub fn Job.starts_outside(self, shift: Int) -> List<Int> {
+  :window(window) = @limit else return []
+  (opens, closes) = @window_ends(window)
+  var open = Set<Int>()
+  for day in 0..=if window.is_daily { 6 } else { @more_days } {
+    for minute in opens..closes { open.add((day * 1440 + minute).floor_mod(10080)) }
+  }
+
+  @starts(shift).filter(
+    start => List
+      .filled_by(@length, elapsed => (start + elapsed) % 10080)
+      .any(minute => not open.has(minute))
+  )
+}
+
 pub table Key   | typed: Str | hours: Int | minutes: Int {
   pick_next     | "\t"       | 0          | 0
   hour_earlier  | "<"        | 0          | -60
@@ -73,6 +110,7 @@ pub table Key   | typed: Str | hours: Int | minutes: Int {
   right         | "\x1b[C"   | 1          | 0
   left          | "\x1b[D"   | -1         | 0
   next_peak     | "p"        | 0          | 0
+  next_outside  | "w"        | 0          | 0
 }
 
 pub data Week {
@@ -119,10 +157,17 @@ pub fn Week.listed(self) -> List<Int> {
   List.filled_by(@jobs.size, index => Int(index)).filter(index => @hours_of(index).has(@cursor))
 }
 
+pub fn Week.outside(self) -> List<Int> {
+  List
+    .filled_by(@jobs.size, index => Int(index))
+    .filter(index => not @jobs[index].starts_outside(@shifts[index]).is_empty())
+}
+
 pub fn Week.file(self) -> Text {
   var text = "# Mon 00:00\n"
   for index, job in @jobs {
-    text.add(" {job.times(@saved_shifts[index])}\t{job.length}m job{index} # {job.times(0)}\r\n")
+    text.add(" {job.times(@saved_shifts[index])}\t{job.length}m job{index} {job.limit_text()}")
+    text.add(" # {job.times(0)}\r\n")
   }
 
   text + "Mon 00:00 1h 30m split\nMon 00:00 1h first\rMon 00:00 1h second\nMon 00:00 unreadable"
@@ -145,7 +190,8 @@ pub fn Week.press(edit self, key: Key, offered: Int?) {
       @cursor = (@cursor + 1) % 168
       while counts[@cursor] < largest(counts) { @cursor = (@cursor + 1) % 168 }
     }
-    else => if key.minutes != 0 { @move(key.minutes) }
+    :next_outside => @pick_outside()
+    else => if key.minutes != 0 { @nudge(key.minutes) }
   }
 }
 
@@ -154,6 +200,22 @@ fn Week.pick(edit self, listed: [Int]) {
 
   position = listed.find_where(index => @picked == index) else listed.size - 1
   @picked = listed[(position + 1) % listed.size]
+}
+
+fn Week.pick_outside(edit self) {
+  outside = @outside()
+  later = outside.filter(index => index > (@picked else -1))
+  index = (later + outside).first() else return
+  @picked = index
+  @cursor = (@jobs[index].starts_outside(@shifts[index]).min() else panic("it's outside")) / 60
+}
+
+fn Week.nudge(edit self, minutes: Int) {
+  index = @picked else return
+  if @jobs[index].limit is :fixed { return }
+
+  would_fit = @jobs[index].starts_outside(@shifts[index] + minutes).is_empty()
+  if would_fit or @outside().has(index) { @move(minutes) }
 }
 
 fn Week.move(edit self, minutes: Int) {

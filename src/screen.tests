@@ -3,7 +3,7 @@ import system { FakeDisk }
 import extra/term_ui as ui
 import extra/tui { Color, Frame, Style }
 import ./app { App }
-import ./model { Job, Key, Week }
+import ./model { Job, Key, Week, Window }
 import ./view
 
 with Fs, Disk, FileInfo, FileControl = FakeDisk.new()
@@ -105,6 +105,8 @@ fn check_hour(frame: Frame, layout: Layout, week: Week) {
     expect (row is not none) == listed.has(index)
     if row is some(text) {
       expect text.contains(expected_bar(week, index, step))
+      expect text.contains("[fixed]") == (week.jobs[index].limit is :fixed)
+      expect text.contains("[outside]") == week.outside().has(index)
       if layout is not :narrow { expect text.contains(expected_runs(week, index)) }
     }
   }
@@ -198,10 +200,17 @@ fn check_screen(frame: Frame, layout: Layout, week: Week) {
   check_hour(frame, layout, week)
   if layout is not :narrow { check_legend(frame, week) }
 
+  notice = screen.lines().first_where(line => line.contains("Press w"))
+  expect (notice?.cut(' ').0.to_int() else 0) == week.outside().size
+
   index = week.picked else return
-  expect screen.contains("• job{index}  {week.jobs[index].times(week.shifts[index])} for")
+  job = week.jobs[index]
+  expect screen.contains("• job{index}  {job.times(week.shifts[index])} for")
+  expect job.limit_text().words().all(word => screen.contains(word))
   if drawn_offer(screen) is some(minutes) {
-    expect screen.contains("Better: {week.jobs[index].times(week.shifts[index] + minutes)} (")
+    expect screen.contains("Better: {job.times(week.shifts[index] + minutes)} (")
+    expect job.limit is not :fixed and job.starts_outside(week.shifts[index] + minutes).is_empty()
+    expect screen.contains("brings it inside") == week.outside().has(index)
   }
 }
 
@@ -265,6 +274,17 @@ test "every key, on a week that has every shade and jobs that cross its end" {
   ]
   week = play(jobs, copy Key.all[..] + Key.all.reversed(), each(Layout.all))
   expect Set.of(Week.new(jobs).hour_counts().map(count => week.colors(count))).size >= 8
+}
+
+test "every key, on a job that's fixed, one that fits and one that's outside" {
+  set_time_limit(120s)
+  late = Job { first_day: 6, more_days: 2, after_midnight: -20, length: 40 }
+  jobs = [
+    Job { ..late, limit: :fixed },
+    Job { ..late, limit: :window(Window { slack_before: 5, slack_after: 60 }) },
+    Job { ..late, limit: :window(Window { slack_before: -1, slack_after: 70, is_daily: true }) },
+  ]
+  _ = play(jobs, List.filled(each(0..3), Key.pick_next) + Key.all + Key.all.reversed(), :usual)
 }
 
 test "a nudge that makes a pileup worse than red turns it magenta" {
