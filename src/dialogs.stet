@@ -17,6 +17,7 @@ const help_text = """
   ← → ↑ ↓      Look at another hour or day
   p            Go to the next hour that's at the week's peak
   Tab, j  k    Pick the next or previous job in this hour
+  w            Pick the next job that's outside its windows
   [  ]         Nudge it 1 minute earlier or later
   ,  .         Nudge it 5 minutes
   <  >         Nudge it 1 hour
@@ -30,6 +31,9 @@ const help_text = """
     mon-fri   02:00             45m     backup
     daily     00:10/6h          90s     sync, every six hours
     sat,sun   09:00-17:00/30m   5m      poll, from nine to five
+  A limit may follow NAME. @fixed keeps the job where it is, and
+  one or more windows say when it may run, from start to end:
+    @22:00-06:00   @sat,sun   @mon-fri 00:00-07:00
   """
 
 fn help(edit app: App) {

@@ -117,6 +117,17 @@ test "bytes that aren't text, and other systems' line endings, survive a save" {
 
 const sample: [u8] = embed "../sample.jobs"
 
+test "the sample has limits, which its jobs fit, and its backup is offered a time at night" {
+  var app = App.new("jobs", sample)
+  expect app.plan.jobs.count(job => job.limit is not :any_time) == 5
+  expect app.plan.outside_count() == 0 and app.schedule.unreadable.size == 1
+
+  app.perform(:pick_next)
+  app.perform(:suggest)
+  app.perform(:accept)
+  expect app.timing_text(0) == "daily 05:10" and app.plan.peak() < app.opening_peak
+}
+
 test "on a 16-color terminal, only the sample's worst hour has the legend's red" {
   run_as_written()
   Env.vars["TERM"] = "xterm"

@@ -342,6 +342,13 @@ test "? shows the keys, until it's closed" {
   expect screen_after(each("??", "?q", "?\x1b")) == screen_after("")
 }
 
+test "the help explains limits and w, and all of it is on the screen" {
+  screen = screen_after("?")
+  expect screen.contains("w            Pick the next job that's outside")
+  expect screen.contains("@fixed") and screen.contains("@mon-fri 00:00-07:00")
+  expect screen.contains("Look at another hour") and screen.contains("close")
+}
+
 test "a duration with a space in it is reported, left out and saved as it was" {
   contents = "mon 02:00 1h 30m backup\nmon 03:10 10m report\n"
   screen = screen_after("", contents)
