@@ -75,6 +75,21 @@ fn work_on_a_large_schedule() {
   if saved != "daily 00:05/1m 7d heavy\n" + rest { panic("the large file was saved wrongly") }
 }
 
+// The last two jobs are outside. One has the most runs that the notation allows.
+fn work_on_many_jobs_with_windows() {
+  fitting = "daily 02:00 10m nightly @22:00-06:00 @sat,sun @mon-fri 12:00-13:00\n".repeat(10_000)
+  outside = "tue 11:00 1h vacuum @22:00-06:00\ndaily 00:00/1m 1m poll @00:00-23:59\n"
+  saved = play(fitting + outside, [
+    ("", "2 jobs are outside"),
+    ("wb", "Better: tue 05:00"),
+    ("\r", "1 job is outside"),
+    (">", "Not moved"),
+    ("wb", "No start fits"),
+    ("s", "Saved"),
+  ])
+  if saved != fitting + outside.replace("11:00", "05:00") { panic("limits were saved wrongly") }
+}
+
 // With CR alone, all of these jobs are in one line.
 fn keep_large_unreadable_lines() {
   unreadable =
@@ -112,6 +127,7 @@ fn try_to_save_to_a_named_pipe() {
 fn main() {
   flatten_a_pileup()
   work_on_a_large_schedule()
+  work_on_many_jobs_with_windows()
   keep_large_unreadable_lines()
   hold_down_b()
   try_to_save_to_a_named_pipe()
