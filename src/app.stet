@@ -65,6 +65,7 @@ pub type App {
   claim if @reply is :offer(index, suggestion) {
     @picked == index
       and index < @plan.jobs.size
+      and advice.suggest(@plan, index) returns _
       and advice.suggest(@plan, index) == :move(suggestion)
   }
   // The reason for making none is never stale either.

@@ -201,6 +201,12 @@ pub spec fn window_has(window: WrittenWindow, minute: Minute) -> Bool {
     or (has_day(window.days, (day + 6) % 7) and time < closes)
 }
 
+// Whether a window begins at this word, and is open at `minute`.
+pub spec fn opens_at(words: [[u8]], at: Int, minute: Minute) -> Bool {
+  opaque
+  window_at(words, at) is some(window) and window_has(window, minute)
+}
+
 pub spec fn says_fixed(words: [[u8]]) -> Bool {
   words.size == 1 and words[0].equals_no_case_ascii("@fixed")
 }
@@ -218,13 +224,12 @@ pub spec fn is_limit(words: [[u8]]) -> Bool {
 
 // Whether `meant` is the limit that these words give.
 pub spec fn gives_limit(words: [[u8]], meant: Limit) -> Bool {
+  opaque
   match meant {
     :any_time => words.size == 0
     :fixed => says_fixed(words)
     :windows(windows) => words.size > 0 and not says_fixed(words) and every minute in 0..10080 {
-      limit.is_open(windows, minute) == any at in 0..words.size {
-        window_at(words, at) is some(window) and window_has(window, minute)
-      }
+      limit.is_open(windows, minute) == any at in 0..words.size { opens_at(words, at, minute) }
     }
   }
 }

@@ -60,6 +60,7 @@ pub spec fn words_in(text: [u8]) -> [[u8]] {
 
 // After the duration, the first word that starts with @ begins the limit.
 pub spec fn limit_words(line: [u8]) -> [[u8]] {
+  opaque
   words = words_in(nth_word(line, 2).rest)
   words[(words.find_where(word => grammar.has_at_sign(word)) else words.size)..]
 }
@@ -95,12 +96,15 @@ pub spec fn with_times(line: [u8], days: [u8], start: [u8]) -> [u8] {
   line[..mark_size(line)] + first.gap + days + second.gap + start + second.rest
 }
 
-// Whether `moved` differs from a job's line only in DAYS and START, and has its runs `shift` later.
+// Whether `moved` differs from a job's line only in DAYS and START, and has its runs `shift` later
+// and the same limit.
 pub spec fn is_moved_line(line: [u8], moved: [u8], shift: Minute) -> Bool {
   found = job_in(moved) else return false
-  moved == with_times(line, found.days, found.start) and every minute in 0..10080 {
-    line_runs(moved, minute) == line_runs(line, (minute - shift).floor_mod(10080))
-  }
+  moved == with_times(line, found.days, found.start)
+    and limit_words(moved) == limit_words(line)
+    and every minute in 0..10080 {
+      line_runs(moved, minute) == line_runs(line, (minute - shift).floor_mod(10080))
+    }
 }
 
 // Whether a file has just these jobs, in this order, each with its runs where it has been moved to.

@@ -213,30 +213,66 @@ pub fn parse_limit(words: [[u8]]) -> Limit {
     return :fixed
   }
 
-  var windows = List<Window>(), at = 0
-  while at < words.size {
-    first = words[at].strip_prefix("@") else fail Problem.bad_limit
-    has_second = at + 1 < words.size and not words[at + 1].starts_with("@")
-    window = if has_second {
-      parse_window(first, words[at + 1])
-    } else {
-      parse_window(first, "00:00-00:00") else parse_window("daily", first)
+  var windows = List<Window>()
+  for at, word in words {
+    invariant every done in 0..at { grammar.is_in_window(words, done) }
+    invariant every minute in 0..minutes_per_week {
+      limit.is_open(windows, minute) == any done in 0..at { grammar.opens_at(words, done, minute) }
     }
 
-    windows.push(window else fail Problem.bad_limit)
-    at += if has_second { 2 } else { 1 }
+    if word.starts_with("@") {
+      window = parse_window(words, at) else {
+        prove not grammar.is_in_window(words, at)
+        fail Problem.bad_limit
+      }
+
+      windows.push(window)
+    } else if at == 0 or not words[at - 1].starts_with("@") {
+      prove not grammar.is_in_window(words, at)
+      fail Problem.bad_limit
+    }
   }
 
   :windows(Frozen.of(windows))
 }
 
-fn parse_window(days: [u8], hours: [u8]) -> Window? {
+// Reads the window that begins at this word. The next word is its hours, unless that has an @ too.
+fn parse_window(words: [[u8]], at: Size) -> Window? {
+  require at < words.size, words[at].starts_with("@")
+  claim (result is none) == (grammar.window_at(words, at) is none)
+  claim if result is some(window) {
+    every minute in 0..minutes_per_week {
+      window.is_open_at(minute) == grammar.opens_at(words, at, minute)
+    }
+  }
+
+  text = words[at][1..]
+  if words.get(at + 1) is some(next) and not next.starts_with("@") { return window_of(text, next) }
+  window_of(text, "00:00-00:00") else window_of("daily", text)
+}
+
+fn window_of(days: [u8], hours: [u8]) -> Window? {
+  claim (result is not none) == (is_days(days) and grammar.hours_of(hours) is not none)
+  claim if result is some(window) and grammar.hours_of(hours) is some(meant) {
+    every minute in 0..minutes_per_week {
+      window.is_open_at(minute)
+        == grammar.window_has(grammar.WrittenWindow { days, hours: meant }, minute)
+    }
+  }
+
   is_on_day = try parse_days(days)
   (opening_text, closing_text) = hours.cut('-')
   opens = try parse_time(opening_text)
   closes = try parse_time(try closing_text)
   length = if closes > opens { closes - opens } else { closes + minutes_per_day - opens }
-  Window { is_on_day, opens, length }
+  window = Window { is_on_day, opens, length }
+  prove every minute in 0..minutes_per_week {
+    window.is_open_at(minute)
+      == (window.is_open_from(minute / 1440, minute)
+        or window.is_open_from((minute / 1440 + 6) % 7, minute))
+  }
+
+  window
 }
 
 // Rounding up to a whole minute doesn't change which runs overlap, since they all start on one.

@@ -136,6 +136,7 @@ pub fn Plan.undo(edit self) -> Size? {
 
 fn Plan.replace_job(edit self, index: Size, take replacement: Job) {
   require index < @jobs.size
+  proved require replacement.limit is not :fixed
 
   before = @jobs[index].profile()
   after = replacement.profile()

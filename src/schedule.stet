@@ -238,6 +238,10 @@ fn parse_entry(line: Size, text: [u8], words: [Span]) -> Entry {
   length = notation.parse_duration(duration.of(text)) else fail Problem.bad_duration
   rest = words[3..].map(word => word.of(text))
   name_words = rest.find_where(word => word.starts_with("@")) else rest.size
+  proof later_words(text, words, 2)
+  prove rest == layout.words_in(nth_word(text, 2).rest)
+  prove rest[name_words..] == layout.limit_words(text)
+  prove (name_words == 0) == grammar.has_at_sign(nth_word(text, 3).text)
   if name_words == 0 { fail Problem.no_name }
 
   Entry {

@@ -11,6 +11,18 @@ proof fn word_from(text: [u8], from: Int) {
     == Word { gap: text[from..start], text: text[start..end], rest: text[end..] }
 }
 
+// The words after the one with this number are the rest of those that were found.
+proof fn later_words(text: [u8], words: [Span], number: Int) {
+  require are_words_of(text, words), 0 <= number < words.size
+  decreases words.size - number
+  claim layout.words_in(nth_word(text, number).rest)
+    == words[number + 1..].map(word => word.of(text))
+
+  prove nth_word(text, number + 1) == first_word(nth_word(text, number).rest)
+
+  if number + 1 < words.size { later_words(text, words, number + 1) }
+}
+
 spec fn is_set_apart(word: Word) -> Bool {
   (every byte in word.gap { blanks.has(byte) })
     and (word.rest.size == 0 or blanks.has(word.rest[0]))
