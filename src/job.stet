@@ -80,6 +80,20 @@ pub spec fn fits_if_moved(job: Job, later_by: Minute) -> Bool {
 // A job that doesn't fit is outside. One with no windows always fits.
 pub spec fn fits(job: Job) -> Bool { fits_if_moved(job, 0) }
 
+// The harm that windows are there to prevent, in terms of what the grid counts.
+pub proof fn fitting_job_never_runs_while_closed(job: Job, minute: Minute) {
+  require fits(job), running(job, minute) > 0
+  claim if job.limit is :windows(windows) { limit.is_open(windows, minute) }
+
+  unmoved = wrap(minute - job.shift)
+  if job.starts.first_where(start => covers(start, job.length, unmoved)) is some(start) {
+    moved = wrap(start + job.shift)
+    elapsed = wrap(unmoved - start)
+    prove job.limit.allows(moved, job.length)
+    prove elapsed < job.length and wrap(moved + elapsed) == minute
+  }
+}
+
 // When the first run that doesn't fit starts, counting from Monday 00:00.
 pub fn Job.first_run_outside(self) -> Minute? {
   claim (result is none) == fits(self)
