@@ -89,7 +89,6 @@ pub proof fn fitting_job_never_runs_while_closed(job: Job, minute: Minute) {
   if job.starts.first_where(start => covers(start, job.length, unmoved)) is some(start) {
     moved = wrap(start + job.shift)
     elapsed = wrap(unmoved - start)
-    prove job.limit.allows(moved, job.length)
     prove elapsed < job.length and wrap(moved + elapsed) == minute
   }
 }

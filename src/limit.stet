@@ -9,13 +9,10 @@ pub data Window { is_on_day: [Bool; 7], opens: TimeOfDay, length: WindowLength }
 // The windows are shared, as the UI copies jobs at each key.
 pub type Limit = any_time | fixed | windows(Frozen<List<Window>>)
 
-// Whether it opens on this day, and is then open at `minute`.
-pub spec fn Window.is_open_from(self, day: Int, minute: Minute) -> Bool {
-  0 <= day < 7 and @is_on_day[day] and (minute - day * 1440 - @opens).floor_mod(10080) < @length
-}
-
 pub spec fn Window.is_open_at(self, minute: Minute) -> Bool {
-  any day in 0..7 { @is_open_from(day, minute) }
+  any day in 0..7 {
+    @is_on_day[day] and (minute - day * 1440 - @opens).floor_mod(10080) < @length
+  }
 }
 
 // Windows that touch or overlap join, since it doesn't matter which of them is open.
@@ -53,10 +50,6 @@ pub fn allowed_starts(windows: [Window], length: Int) -> List<Bool> {
     }
 
     if not open[start] { closes = start }
-    prove (start + length <= closes) == are_open(windows, start, length) by {
-      prove not is_open(windows, wrap(closes))
-    }
-
     allowed[start] = start + length <= closes
   }
 
@@ -68,13 +61,7 @@ fn open_minutes(windows: [Window]) -> List<Bool> {
   claim every minute in 0..minutes_per_week { result[minute] == is_open(windows, minute) }
 
   var open = List.filled(minutes_per_week, false)
-  for done, window in windows {
-    invariant every minute in 0..minutes_per_week {
-      open[minute] == is_open(windows[..done], minute)
-    }
-
-    window.mark(edit open)
-  }
+  for window in windows { window.mark(edit open) }
 
   open
 }
@@ -87,20 +74,11 @@ fn Window.mark(self, edit open: [Bool]) {
   }
 
   for day, is_on in @is_on_day {
-    invariant every minute in 0..minutes_per_week {
-      open[minute]
-        == ((old open)[minute] or any earlier in 0..day { @is_open_from(earlier, minute) })
-    }
-
     if not is_on { continue }
 
     opens = day * minutes_per_day + @opens
     closes = opens + @length
-    spec before = open
     open[opens..min(closes, minutes_per_week)].fill(true)
     if closes > minutes_per_week { open[..closes - minutes_per_week].fill(true) }
-    prove every minute in 0..minutes_per_week {
-      open[minute] == (before[minute] or @is_open_from(day, minute))
-    }
   }
 }

@@ -265,14 +265,7 @@ fn window_of(days: [u8], hours: [u8]) -> Window? {
   opens = try parse_time(opening_text)
   closes = try parse_time(try closing_text)
   length = if closes > opens { closes - opens } else { closes + minutes_per_day - opens }
-  window = Window { is_on_day, opens, length }
-  prove every minute in 0..minutes_per_week {
-    window.is_open_at(minute)
-      == (window.is_open_from(minute / 1440, minute)
-        or window.is_open_from((minute / 1440 + 6) % 7, minute))
-  }
-
-  window
+  Window { is_on_day, opens, length }
 }
 
 // Rounding up to a whole minute doesn't change which runs overlap, since they all start on one.

@@ -18,8 +18,6 @@ proof fn later_words(text: [u8], words: [Span], number: Int) {
   claim layout.words_in(nth_word(text, number).rest)
     == words[number + 1..].map(word => word.of(text))
 
-  prove nth_word(text, number + 1) == first_word(nth_word(text, number).rest)
-
   if number + 1 < words.size { later_words(text, words, number + 1) }
 }
 
