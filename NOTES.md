@@ -1,5 +1,10 @@
 # Notes
 
+## Open questions
+- Does a save that failed, but did replace the file, count as the last save for `r`? If it didn't, `r`
+  would make its moves twice. So it counts for each job whose line has the times that it wrote. If that
+  leaves nothing to move, the move counts as kept, and there's nothing to save or undo.
+
 ## Rules that must always hold
 1. A cell shows the most jobs that really run at the same moment in it. Jobs that only share the
    hour, or where one starts as another ends, aren't a pileup. Runs that cross midnight or the
@@ -15,14 +20,18 @@
 6. The saved file gives the week that I saw on the screen, and a job counts as saved only when the
    file has its time.
 7. A save never leaves half a file, or overwrites a change that someone else made to the file after I
-   opened it and before the save began.
+   last read it and before the save began.
 8. No part of a duration is taken for a job's name, and no job is lost behind a CR. Such a line is
    reported and left out of the grid.
 9. No two counts in the grid can be taken for one number, since their digits never touch. That takes
    52 columns or more, as on a narrower screen each cell is a single character.
-10. No nudge or accepted offer moves a fixed job, or takes a job that fits its windows outside them.
+10. No nudge, accepted offer or move that `r` makes again moves a fixed job, or takes a job that fits its
+    windows outside them.
 11. Every offer fits the job's windows, and is the best start that does.
 12. A job with no limit may be moved anywhere, and is never outside.
+13. `r` never drops an unsaved move without telling me.
+14. After `r` reads a changed file, every job without a kept move has the times that the file gives it.
+15. `r` never writes the file.
 
 ## Other rules
 - A job that overlaps itself counts once for each run, so one that starts every 5 minutes and takes 12
@@ -30,9 +39,9 @@
 - Seconds in a duration are rounded up to a minute. Runs start on whole minutes, so this changes no
   count of jobs at once.
 - Every day has 24 hours. There are no time zones or daylight saving.
-- Red is the peak that the file had when it was opened, or 4 if that's less, and magenta is anything
-  higher. So the grid cools as the week flattens. No other shade has a red background, in 16 colors or
-  in 256.
+- Red is the peak that the file had when it was opened, or when `r` last found it changed, before any
+  kept move. It's 4 if that's less, and magenta is anything higher. So the grid cools as the week
+  flattens. No other shade has a red background, in 16 colors or in 256.
 - The cursor wraps round the week. It stays put when a job moves, and the job stays picked.
 - The list cuts long names short, and marks jobs as `[fixed]` or `[outside]`. The picked job's name is
   shown below it, up to twice the screen's width, and its limit up to three times.
@@ -50,16 +59,23 @@
 - An offer that brings a job inside says so, and says if the job would be more crowded there.
 - With no offer, `b` gives one of five reasons: the job is fixed, nothing helps, its windows are in the
   way, no start fits, or every start that fits would raise the week's peak.
-- A suggestion is dropped by any other key that looks, picks, moves or saves. Of two starts that are as
-  good and as near, it's the later.
+- A suggestion is dropped by any other key that looks, picks, moves, saves or reads. Of two starts that are
+  as good and as near, it's the later.
 - A job's days move with its start, so five minutes earlier, `mon-fri 00:00` is `sun-thu 23:55`.
 - A job that's moved by whole days counts as unsaved, even if it's daily and its line stays the same.
-- Undo goes back to when the file was opened, even past a save, and picks the job that it moves.
+- Undo goes back to when the file was opened or `r` last found it changed, even past a save, and picks
+  the job that it moves.
 - A moved time is written as HH:MM. Day names keep their capitals, and days that cover the whole week
   are left as written.
-- Only `s` checks whether someone else has changed or removed the file since it was opened or last
-  saved. If so, it refuses and doesn't merge, so the moves have to be made again in a new session. With
-  no moves to save, it still reads the file, and warns if it has changed.
+- Only `s` and `r` check whether someone else has changed or removed the file since it was last read or
+  saved. If so, `s` refuses and points to `r`. With no moves to save, it still reads the file, and warns
+  if it has changed.
+- For `r`, a file has changed if any byte has, and names are compared byte for byte, with their capitals
+  and inner spaces.
+- `r` judges a move as one nudge, from the job's time in the new file and by its limit there. Undoing a
+  saved move is an unsaved move like any other.
+- The first dropped job's name is shown up to twice the screen's width. Dropped moves aren't listed at exit.
+- `r` refuses a pipe or a device, and doesn't wait for it.
 - A save replaces the file, and doesn't write into it. README.md gives the limits of that.
 - A save can fail after it has replaced the file, which a power cut could still take back. The jobs that
   it changed then count as unsaved, wherever they're moved, until a save succeeds. Until then
