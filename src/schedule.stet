@@ -15,6 +15,8 @@ import ./week { Minute }
 pub data Entry {
   line: Size,
   name: Text,
+  // The name's bytes in the file. Two names that aren't UTF-8 can differ here and be shown alike.
+  exact_name: List<u8>,
   timing: Timing,
   length: RunLength,
   duration_text: Text,
@@ -244,9 +246,11 @@ fn parse_entry(line: Size, text: [u8], words: [Span]) -> Entry {
   prove (name_words == 0) == grammar.has_at_sign(nth_word(text, 3).text)
   if name_words == 0 { fail Problem.no_name }
 
+  exact_name = text[name.start..words[2 + name_words].end]
   Entry {
     line,
-    name: text[name.start..words[2 + name_words].end].utf8_lossy(),
+    name: exact_name.utf8_lossy(),
+    exact_name,
     timing,
     length,
     duration_text: duration.of(text).utf8_lossy(),
