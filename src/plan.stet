@@ -116,6 +116,24 @@ pub fn Plan.move(edit self, index: Size, later_by: Minute) {
   @replace_job(index, @jobs[index].moved(later_by))
 }
 
+// A move by nothing would only leave something to undo.
+pub spec fn is_made(job: Job, later_by: Minute) -> Bool {
+  later_by != 0 and may_move(job, later_by)
+}
+
+// Moves each job in turn by its own amount, unless its limit refuses that.
+pub fn Plan.move_each(edit self, amounts: [Minute]) {
+  require amounts.size == @jobs.size
+  claim @jobs.size == amounts.size and every index, before in old @jobs {
+    @jobs[index]
+      == if is_made(before, amounts[index]) { before.moved(amounts[index]) } else { before }
+  }
+
+  for index, later_by in amounts {
+    if later_by != 0 and @jobs[index].refusal(later_by) is none { @move(index, later_by) }
+  }
+}
+
 pub spec fn Plan.is_after_undo(self, before: Plan) -> Bool {
   step = before.history.last() else return self == before
   @jobs == before.jobs.with_item_at(step.index, Job {

@@ -1,4 +1,4 @@
-import ./fixtures { job_at, plain_load }
+import ./fixtures { job_at, plain_load, window_on, with_windows }
 import ./job { RunLength }
 
 test "jobs that only share an hour, or run back to back, aren't a pileup" {
@@ -18,6 +18,17 @@ test "a run from Sunday night meets one on Monday morning" {
 test "an empty week has no peak, and nothing to undo" {
   var plan = Plan.new([])
   expect plan.peak() == 0 and plan.undo() is none
+}
+
+test "each job is moved by its own amount if its limit allows, and undone from the last" {
+  free = job_at([120], 60)
+  fitting = with_windows(free, [window_on([0], 120, 65)])
+  outside = with_windows(free, [window_on([5], 120, 65)])
+  unmoved = Plan.new([free, free, Job { ..free, limit: :fixed }, fitting, fitting, outside])
+  var plan = copy unmoved
+  plan.move_each([10079, 0, 5, 5, 6, 6])
+  expect plan.shifts() == [10079, 0, 0, 5, 0, 6] and plan.load == plain_load(plan.jobs)
+  expect plan.undo() == 5 and plan.undo() == 3 and plan.undo() == 0 and plan == unmoved
 }
 
 type Action = move(which: u8, later_by: Minute) | undo
