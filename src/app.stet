@@ -1,6 +1,7 @@
 // The state of the interface, and what the user can do to it. It knows nothing about the screen.
 import io
 import ./advice { Obstacle, Suggestion }
+import ./identity
 import ./job { fits, may_move }
 import ./layout
 import ./plan { Plan }
@@ -27,6 +28,8 @@ pub type Reply =
   | warning(Text)
   | offer(index: Size, Suggestion)
   | no_offer(index: Size, Obstacle)
+  // The dropped jobs' names are in the old file's order.
+  | reloaded(kept: Size, dropped: List<Text>)
 
 fn Reply.is_advice(self) -> Bool { self is :offer(_, _) | :no_offer(_, _) }
 
@@ -40,8 +43,8 @@ pub type App {
   pub readonly schedule: Frozen<Schedule>,
   // Its jobs are in the order of the schedule's entries.
   pub readonly plan: Plan,
-  // What the file may hold: the version that was opened or last saved, and those of any later saves
-  // that failed but may have replaced it. The schedule itself stays as it was opened.
+  // What the file may hold: the version that was last read or saved, and those of any later saves
+  // that failed but may have replaced it. The schedule itself stays as it was last read.
   file_versions: List<FileVersion>,
   pub readonly opening_peak: Int,
   pub readonly cursor: Hour,
@@ -51,15 +54,14 @@ pub type App {
   pub dialog: Dialog? = none,
 }
   claim @schedule.has_jobs(@plan.jobs)
-  // Each version is the file that was opened, with just its shifts applied.
+  // Each version is the file that was last read, with just its shifts applied.
   claim @file_versions.size > 0
   claim every version in @file_versions {
     @schedule.is_revision(version.shifts, layout.lines_of(version.contents))
   }
-  claim every method {
-    identical(@path, old @path) and identical(@schedule, old @schedule)
-  }
-  claim every method except [save] { @file_versions == old @file_versions }
+  claim every method { identical(@path, old @path) }
+  claim every method except [reload] { identical(@schedule, old @schedule) }
+  claim every method except [save, reload] { @file_versions == old @file_versions }
   claim if @picked is some(index) { index < @plan.jobs.size }
   // An offer is always for the picked job, and for the week as it is now.
   claim if @reply is :offer(index, suggestion) {
@@ -100,7 +102,7 @@ pub fn App.new(take path: Path, contents: [u8]) -> App {
   }
 }
 
-fn opening_reply(schedule: Schedule) -> Reply {
+pub fn opening_reply(schedule: Schedule) -> Reply {
   if not schedule.unreadable.is_empty() {
     lines = schedule.unreadable.size.with_noun("line", "lines")
     return :warning("The grid leaves out {lines} that can't be read. Press e to see why.")
@@ -191,7 +193,7 @@ pub fn App.unsaved(self) -> List<Size> {
 pub fn App.save(edit self) {
   spec current = (old @plan).jobs.map(each => each.shift)
 
-  // What's written has this week, and differs from the file that was opened only in the moved
+  // What's written has this week, and differs from the file that was last read only in the moved
   // times.
   claim before storage.save(path, _, written) {
     path == old @path
@@ -271,18 +273,61 @@ pub fn App.save(edit self) {
   @reply = :note("Saved the new times of {unsaved.size.with_noun("job", "jobs")}.")
 }
 
-// Something else may have changed the file since it was opened or last saved.
+// Something else may have changed the file since it was last read or saved.
 fn App.check_file(edit self) {
   found = storage.read_again(@path) catch e {
     @reply = :warning("Can't check the file: {e.unquoted()}")
     return
   }
 
-  @reply = if @file_versions.any(version => version.contents[..] == found) {
+  @reply = if @is_unchanged(found) {
     :note("There's nothing to save.")
   } else {
     :warning("Something else has changed the file. Open it again to see its times.")
   }
+}
+
+fn App.is_unchanged(self, found: [u8]) -> Bool {
+  @file_versions.any(version => version.contents[..] == found)
+}
+
+// Opens the file afresh if it has changed, and makes the unsaved moves again.
+pub fn App.reload(edit self) {
+  contents = storage.read_again(@path) catch e {
+    @reply = :warning("Can't read the file: {e.unquoted()}")
+    return
+  }
+
+  if @is_unchanged(contents) {
+    @reply = :note("The file hasn't changed.")
+    return
+  }
+
+  var fresh = App.new(@path, contents)
+  fresh.cursor = @cursor
+  fresh.repeat_moves_of(self)
+  self = fresh
+}
+
+// Makes here each unsaved move of `earlier` that can be made, and reports the rest.
+fn App.repeat_moves_of(edit self, earlier: App) {
+  old_indexes = identity.counterparts(@schedule.entries, earlier.schedule.entries)
+  amounts: List<Minute> =
+    old_indexes.map(found => if found is some(was) { earlier.unsaved_move(was) } else { 0 })
+  @plan.move_each(amounts)
+
+  new_indexes = identity.counterparts(earlier.schedule.entries, @schedule.entries)
+  unsaved = earlier.unsaved()
+  dropped = unsaved.filter(
+    was => not (new_indexes[was] is some(now) and @plan.jobs[now].shift == amounts[now])
+  )
+  @reply =
+    :reloaded(unsaved.size - dropped.size, dropped.map(was => earlier.schedule.entries[was].name))
+}
+
+// How much later the job is than when the file was last read or saved.
+fn App.unsaved_move(self, index: Size) -> Minute {
+  wrap(@plan.jobs[index].shift - @file_versions[0].shifts[index])
 }
 
 // The job's days and start as a save would write them, if it were `later_by` later than it is now.

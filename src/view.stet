@@ -2,7 +2,7 @@
 import extra/term_ui as ui
 import extra/tui { Style }
 import ./advice { Obstacle, Suggestion }
-import ./app { App, Command }
+import ./app { App, Command, Reply, opening_reply }
 import ./cell
 import ./dialogs
 import ./grid
@@ -26,7 +26,7 @@ pub fn show(edit app: App) {
     cell.show(app)
     outside_notice(app.plan.outside_count())
     picked_job(app, columns)
-    reply_line(app)
+    show_reply(app, app.reply, columns)
     ui.label(
       "←↑↓→ look  Tab pick  , . nudge  b better time  u undo  s save  ? help  q quit",
       style: muted,
@@ -64,6 +64,7 @@ fn handle_keys(edit app: App) {
   if ui.is_pressed(:char('?')) { app.dialog = :help }
   if ui.is_pressed(:char('e')) { app.dialog = :unreadable_lines }
   if ui.is_pressed(:char('s')) { app.save() }
+  if ui.is_pressed(:char('r')) { app.reload() }
   if ui.is_pressed(:char('q')) {
     if app.unsaved().is_empty() { ui.quit() } else { app.dialog = :quit }
   }
@@ -127,8 +128,8 @@ fn picked_job(app: App, columns: Size) {
   ])
 }
 
-fn reply_line(app: App) {
-  match app.reply {
+fn show_reply(app: App, reply: Reply, columns: Size) {
+  match reply {
     :nothing => ui.label("")
     :note(text) => ui.text(text)
     :warning(text) => ui.text(text, style: Style { color: :yellow, bold: true })
@@ -143,7 +144,19 @@ fn reply_line(app: App) {
       inside = if app.plan.is_outside[index] { "That brings it inside its windows. " } else { "" }
       ui.text(inside + effect_text(suggestion, app.plan.peak()), style: Style { color: :green })
     }
+    :reloaded(kept, dropped) => {
+      show_reply(app, moves_reply(kept, dropped, columns), columns)
+      notice = opening_reply(app.schedule)
+      if notice is not :nothing { show_reply(app, notice, columns) }
+    }
   }
+}
+
+// A huge name is cut, to leave room for the notice of unreadable lines.
+fn moves_reply(kept: Size, dropped: [Text], columns: Size) -> Reply {
+  counts = "Read the file again: {kept.with_noun("move", "moves")} kept, {dropped.size.with_commas()} dropped."
+  first = dropped.first() else return :note(counts)
+  :warning("{counts} First dropped: {tui.truncate(first, 2 * columns)}")
 }
 
 fn obstacle_text(obstacle: Obstacle, name: Str) -> Text {

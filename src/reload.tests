@@ -1,0 +1,148 @@
+// Edits the file while the view is open, and presses r.
+import io
+import system { FakeDisk }
+import extra/term_ui as ui
+import ./app { App }
+import ./view
+
+with Fs, Disk, FileInfo, FileControl = FakeDisk.new()
+
+type Program { app: App, session: ui.Session }
+
+fn write_file(contents: Str) { Fs.files["jobs"] = copy contents.bytes }
+
+// Opens a file with these contents, and types these keys.
+fn opened(contents: Str, keys: Str) -> Program {
+  write_file(contents)
+  var program = Program { app: App.new("jobs", contents), session: ui.Session.new((80, 24)) }
+  _ = program.press(keys)
+  program
+}
+
+// Returns the text that's then on the screen.
+fn Program.press(edit self, keys: Str) -> Text {
+  @session.send_keys(keys)
+  @session.render((edit provider) => with ui.View = edit provider { view.show(edit @app) }).text()
+}
+
+fn Program.expect_after(edit self, keys: Str, shown: [Str], hidden: [Str] = []) {
+  screen = @press(keys)
+  for text in shown { expect screen.contains(text) }
+  for text in hidden { expect not screen.contains(text) }
+}
+
+test "a line is mended in an editor, and my move is kept and can be saved" {
+  var program = opened("daily 02:00 50m backup\ndaily 02:00 1h 30m index\n", "j>")
+  mended = "daily 02:00 50m backup\ndaily 02:00 1h30m index\n"
+  write_file(mended)
+  program.expect_after("s", ["Not saved: something else has changed the file."])
+  program.expect_after("r", ["1 move kept, 0 dropped.", "No job is picked."], hidden: [
+    "leaves out",
+  ])
+  program.expect_after("", [" 2 jobs ", "1 unsaved", "Peak 2 at Mon 03:00", "Mon 02:00–03:00"])
+  expect Fs.files["jobs"] == mended
+
+  program.expect_after("s", ["Saved"], hidden: ["unsaved"])
+  expect Fs.files["jobs"] == "daily 03:00 50m backup\ndaily 02:00 1h30m index\n"
+}
+
+test "each job gets one move, in the new file's order, and undo goes no further back" {
+  var program = opened("mon 02:00 1h a\nmon 02:00 1h b\n", "j<j...")
+  write_file("# new\nmon 02:00 1h b\ntue 09:00 5m c\nmon 02:00 2h a\n")
+  program.expect_after("r", ["2 moves kept, 0 dropped.", "Peak 2 at Mon 02:15"])
+  program.expect_after("j", ["• b  mon 02:15 for 1h"])
+  program.expect_after("j", ["• a  mon 01:00 for 2h"])
+  program.expect_after("u", ["a is back at mon 02:00."])
+  program.expect_after("u", ["b is back at mon 02:00."])
+  program.expect_after("u", ["There's nothing to undo."])
+}
+
+test "the moves of a job that's gone and of one that's doubled are dropped" {
+  var program = opened("mon 02:00 1h alpha\nmon 02:00 1h beta\nmon 02:00 1h gamma\n", "j.j.j.")
+  write_file("mon 02:00 1h beta\ntue 02:00 1h beta\nmon 02:00 1h gamma\noops\n")
+  program.expect_after("r", [
+    "1 move kept, 2 dropped. First dropped: alpha",
+    "1 line that can't be read",
+  ])
+  program.expect_after("s", ["Saved"])
+  expect Fs.files["jobs"] == "mon 02:00 1h beta\ntue 02:00 1h beta\nmon 02:05 1h gamma\noops\n"
+}
+
+test "only the part of a move since the last save is made again" {
+  var program = opened("mon-fri 00:00 40m export\n", "j,s,")
+  expect Fs.files["jobs"] == "sun-thu 23:55 40m export\n"
+  write_file("sun-thu 23:55 40m export\nsat 12:00 1h scrub @sun\n")
+  program.expect_after("r", ["1 unsaved", "1 job is outside"])
+  program.expect_after("j", ["• export  sun-thu 23:50"])
+  program.expect_after("u", ["export is back at sun-thu 23:55."], hidden: ["unsaved"])
+}
+
+test "a file that hasn't changed leaves the week, the pick and undo alone" {
+  var program = opened("mon 02:00 1h a\n".repeat(2), each("j..", "j.s."))
+  program.expect_after("r", ["The file hasn't changed.", "• a  mon 02:10"])
+  program.expect_after("u", ["a is back at mon 02:05."])
+}
+
+test "a file that can't be read leaves them alone too, and isn't brought back" {
+  var program = opened("mon 02:00 1h a\n", "j.")
+  io.remove("jobs")
+  program.expect_after("r", [
+    "Can't read the file: ./jobs: no such file",
+    "• a  mon 02:05",
+    "1 unsaved",
+  ])
+  expect not Fs.files.has("jobs")
+  program.expect_after("u", ["a is back at mon 02:00."])
+}
+
+test "a move is judged from the job's new time, by its new limit" {
+  (line, counts, time) = each(
+    ("mon 02:30 1h a", "1 move kept, 0 dropped", "02:35"),
+    ("mon 02:00 1h a @fixed", "0 moves kept, 1 dropped", "02:00"),
+    ("mon 02:00 1h a @02:00-03:04", "0 moves kept, 1 dropped", "02:00"),
+    ("mon 02:00 1h a @02:00-03:05", "1 move kept, 0 dropped", "02:05"),
+    ("mon 02:00 1h a @sat", "1 move kept, 0 dropped", "02:05"),
+  )
+  var program = opened("mon 02:00 1h a\n", "j.")
+  write_file(line)
+  program.expect_after("r", [counts])
+  program.expect_after("j", ["• a  mon {time}"])
+}
+
+test "the job that's named is the first dropped in the old file, whatever the reason" {
+  var program = opened("mon 02:00 1h one\nmon 02:00 1h two\nmon 02:00 1h three\n", "k.k.k.")
+  write_file("mon 02:00 1h three @fixed\nmon 02:00 1h one @fixed\n")
+  program.expect_after("r", ["0 moves kept, 3 dropped. First dropped: one"], hidden: ["unsaved"])
+}
+
+test "undoing a saved move is a move, but moving a job there and back isn't" {
+  var program = opened("mon 02:00 1h a\nmon 02:00 1h b\n", "j.suj.,")
+  write_file("mon 02:05 1h a\n")
+  program.expect_after("r", ["1 move kept, 0 dropped."])
+  program.expect_after("j", ["• a  mon 02:00 for 1h (5m earlier)"])
+}
+
+test "a file that has been emptied says so, beside the dropped move" {
+  var program = opened("mon 02:00 1h a\n", "j.")
+  write_file("")
+  program.expect_after("r", ["1 dropped. First dropped: a", "This file has no jobs."])
+}
+
+test "an enormous dropped name pushes no notice off the screen" {
+  var program = opened("mon 02:00 1h {each("long ", "x", "数").repeat(500)}\n", "j.")
+  write_file("mon 02:00 1h b @sat\noops\n")
+  program.expect_after("r", [
+    "1 dropped.",
+    "1 job is outside",
+    "1 line that can't be read",
+    "q quit",
+  ])
+}
+
+test "an offer can't be accepted after r" {
+  contents = "mon 02:00 1h a\nmon 02:00 1h b\n"
+  var program = opened(contents, "j")
+  program.expect_after("b", ["Better: "])
+  write_file(contents + each("", "# edited"))
+  program.expect_after("r\r", ["Peak 2"], hidden: ["unsaved"])
+}
