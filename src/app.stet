@@ -4,6 +4,7 @@ import ./advice { Obstacle, Suggestion }
 import ./identity
 import ./job { fits, may_move }
 import ./layout
+import ./notation { Timing }
 import ./plan { Plan }
 import ./schedule { Schedule, revision_has_the_moved_jobs }
 import ./storage
@@ -312,8 +313,11 @@ pub fn App.reload(edit self) {
 // Makes here each unsaved move of `earlier` that can be made, and reports the rest.
 fn App.repeat_moves_of(edit self, earlier: App) {
   old_indexes = identity.counterparts(@schedule.entries, earlier.schedule.entries)
-  amounts: List<Minute> =
-    old_indexes.map(found => if found is some(was) { earlier.unsaved_move(was) } else { 0 })
+  amounts: List<Minute> = List.filled_by(old_indexes.size, now => {
+    was = old_indexes[now] else return 0
+    earlier.unsaved_move(was, @schedule.entries[now].timing)
+  })
+
   @plan.move_each(amounts)
 
   new_indexes = identity.counterparts(earlier.schedule.entries, @schedule.entries)
@@ -325,9 +329,14 @@ fn App.repeat_moves_of(edit self, earlier: App) {
     :reloaded(unsaved.size - dropped.size, dropped.map(was => earlier.schedule.entries[was].name))
 }
 
-// How much later the job is than when the file was last read or saved.
-fn App.unsaved_move(self, index: Size) -> Minute {
-  wrap(@plan.jobs[index].shift - @file_versions[0].shifts[index])
+// How much later the job is than when the file was last read or saved. A save that failed counts if
+// the job's line is `found` to have the times that it wrote, or its move would be made twice.
+fn App.unsaved_move(self, index: Size, found: Timing) -> Minute {
+  timing = @schedule.entries[index].timing
+  shifts = @file_versions.map(version => version.shifts[index])
+  saved = shifts[1..].last_where(shift => timing.words_after(shift) == found.words_after(0))
+    else shifts[0]
+  wrap(@plan.jobs[index].shift - saved)
 }
 
 // The job's days and start as a save would write them, if it were `later_by` later than it is now.

@@ -68,6 +68,42 @@ test "with no new moves, a save still tells me if my saved ones were overwritten
   expect not Fs.files.has("jobs")
 }
 
+test "r doesn't make a move twice, or lose a later one, whether or not a failed save wrote it" {
+  var app = app_after_a_faulty_save()
+  (command, time) = each((Command.look(1), "02:05"), (:nudge(5), "02:10"), (:undo, "02:00"))
+  app.perform(command)
+  Fs.files["jobs"].extend("# theirs")
+  app.reload()
+  expect app.timing_text(0) == "daily {time}"
+    and app.reply is :reloaded(_, dropped)
+    and dropped.is_empty()
+
+  expected = "daily {time} 30m backup\n# theirs"
+  expect app.unsaved().is_empty() == (Fs.files["jobs"] == expected)
+  app.save()
+  expect Fs.files["jobs"] == expected
+}
+
+test "r doesn't take what a failed save left for a change" {
+  var app = app_after_a_faulty_save()
+  unsaved = app.unsaved()
+  app.reload()
+  expect app.reply == :note("The file hasn't changed.") and app.unsaved() == unsaved
+}
+
+test "after a save that couldn't even look at the file, r makes the whole move from an edited time" {
+  Fs.files["jobs"] = copy backup.bytes
+  var app = App.new("jobs", backup)
+  app.perform(:pick_next)
+  app.perform(:nudge(5))
+  Fs.denied = ["jobs"]
+  app.save()
+  Fs.denied = []
+  Fs.files["jobs"] = backup.replace("02:00", "04:00").into_bytes()
+  app.reload()
+  expect app.reply == :reloaded(1, []) and app.timing_text(0) == "daily 04:05"
+}
+
 type FaultStep = Int where 0 <= it < 8
 type Action = later | earlier | undo | save | faulty_save(FaultStep)
 
@@ -112,4 +148,19 @@ test "of two operators who save at once, the one who loses keeps an unsaved move
 
   expect are_saved[0] != are_saved[1]
   expect Fs.files["jobs"] == backup.replace("02:00", if are_saved[0] { "02:05" } else { "02:10" })
+}
+
+test "two operators who save at once both get their moves in, with r" {
+  contents = backup + "daily 02:00 10m logs\n"
+  Fs.files["jobs"] = copy contents.bytes
+  _ = simulate(only: [], () => tasks.map([Command.pick_next, :pick_previous], pick => {
+    var app = App.new("jobs", contents)
+    app.perform(pick)
+    app.perform(:nudge(5))
+    app.save()
+    app.reload()
+    app.save()
+  }))
+
+  expect Fs.files["jobs"] == contents.replace("02:00", "02:05")
 }
