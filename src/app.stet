@@ -259,7 +259,8 @@ pub fn App.save(edit self) {
     revised.contents,
   ) catch e {
     @reply = :warning(match e {
-      storage.ChangedByOthers(_) => "Not saved: something else has changed the file."
+      storage.ChangedByOthers(_) =>
+        "Not saved: something else has changed the file. Press r to read it again."
       io.Error(error) => "Not saved: {error.unquoted()}"
     })
 
@@ -284,7 +285,7 @@ fn App.check_file(edit self) {
   @reply = if @is_unchanged(found) {
     :note("There's nothing to save.")
   } else {
-    :warning("Something else has changed the file. Open it again to see its times.")
+    :warning("Something else has changed the file. Press r to read it again.")
   }
 }
 

@@ -18,12 +18,12 @@ const help_text = """
   p            Go to the next hour that's at the week's peak
   Tab, j  k    Pick the next or previous job in this hour
   w            Pick the next job that's outside its windows
-  [  ]         Nudge it 1 minute earlier or later
-  ,  .         Nudge it 5 minutes
+  [  ]   ,  .  Nudge it 1 minute, or 5, earlier or later
   <  >         Nudge it 1 hour
   b            Ask for a better start time. Enter accepts it
   u            Undo the last move
   s            Save
+  r            Read the file again, and keep unsaved moves
   e            List the lines that can't be read
   q            Quit
 

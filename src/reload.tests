@@ -35,7 +35,7 @@ test "a line is mended in an editor, and my move is kept and can be saved" {
   var program = opened("daily 02:00 50m backup\ndaily 02:00 1h 30m index\n", "j>")
   mended = "daily 02:00 50m backup\ndaily 02:00 1h30m index\n"
   write_file(mended)
-  program.expect_after("s", ["Not saved: something else has changed the file."])
+  program.expect_after("s", ["Not saved: something else has changed the file. Press r to"])
   program.expect_after("r", ["1 move kept, 0 dropped.", "No job is picked."], hidden: [
     "leaves out",
   ])
@@ -145,4 +145,17 @@ test "an offer can't be accepted after r" {
   program.expect_after("b", ["Better: "])
   write_file(contents + each("", "# edited"))
   program.expect_after("r\r", ["Peak 2"], hidden: ["unsaved"])
+}
+
+test "with nothing to save, s points to r too" {
+  var program = opened("mon 02:00 1h a\n", "")
+  write_file("mon 03:00 1h a\n")
+  program.expect_after("s", ["Something else has changed the file. Press r to read it again."])
+  program.expect_after("r", ["0 moves kept, 0 dropped.", "Peak 1 at Mon 03:00"])
+  program.expect_after("s", ["There's nothing to save."])
+}
+
+test "the help explains r, and fits from its first line to its last" {
+  var program = opened("mon 02:00 1h a\n", "")
+  program.expect_after("?", ["Look at another hour", "r            Read the file again", "close"])
 }
