@@ -111,10 +111,12 @@ pub table Key   | typed: Str | hours: Int | minutes: Int {
   left          | "\x1b[D"   | -1         | 0
   next_peak     | "p"        | 0          | 0
   next_outside  | "w"        | 0          | 0
+  reload        | "r"        | 0          | 0
 }
 
 pub data Week {
   jobs: List<Job>,
+  names: List<Text>,
   shifts: List<Int>,
   saved_shifts: List<Int>,
   // Which job each move was of, and all the shifts before it.
@@ -125,7 +127,8 @@ pub data Week {
 }
 
 pub fn Week.new(jobs: [Job]) -> Week {
-  var week = Week { jobs, shifts: jobs.map(_ => 0), saved_shifts: jobs.map(_ => 0) }
+  names = List.filled_by(jobs.size, index => "job{index}")
+  var week = Week { jobs, names, shifts: jobs.map(_ => 0), saved_shifts: jobs.map(_ => 0) }
   counts = week.hour_counts()
   week.opening_peak = largest(counts)
   week.cursor = counts.find(week.opening_peak) else panic("the peak is reached")
@@ -166,7 +169,7 @@ pub fn Week.outside(self) -> List<Int> {
 pub fn Week.file(self) -> Text {
   var text = "# Mon 00:00\n"
   for index, job in @jobs {
-    text.add(" {job.times(@saved_shifts[index])}\t{job.length}m job{index} {job.limit_text()}")
+    text.add(" {job.times(@saved_shifts[index])}\t{job.length}m {@names[index]} {job.limit_text()}")
     text.add(" # {job.times(0)}\r\n")
   }
 
@@ -193,6 +196,27 @@ pub fn Week.press(edit self, key: Key, offered: Int?) {
     :next_outside => @pick_outside()
     else => if key.minutes != 0 { @nudge(key.minutes) }
   }
+}
+
+// Takes over from `before`, as `r` does when it finds this week in the file. Returns the names of
+// the jobs whose moves were dropped.
+pub fn Week.take_over_from(edit self, before: Week) -> List<Text> {
+  for index, name in copy @names {
+    was = before.names.find(name) else continue
+    minutes = before.shifts[was] - before.saved_shifts[was]
+    @picked = index
+    if minutes != 0 and (before.names + @names).count(each => each == name) == 2 { @nudge(minutes) }
+  }
+
+  @picked = none
+  @cursor = before.cursor
+  kept = @past.map(((index, _)) => @names[index])
+  var dropped = List<Text>()
+  for was, name in before.names {
+    if before.shifts[was] != before.saved_shifts[was] and not kept.has(name) { dropped.push(name) }
+  }
+
+  dropped
 }
 
 fn Week.pick(edit self, listed: [Int]) {

@@ -100,15 +100,14 @@ fn check_hour(frame: Frame, layout: Layout, week: Week) {
   panel = screen.lines().filter(line => line.starts_with("│"))
   listed = week.listed()
   step = if layout is :large { 1 } else { 2 }
-  for index in 0..week.jobs.size {
-    row = panel.first_where(line => line.contains("job{index}"))
-    expect (row is not none) == listed.has(index)
-    if row is some(text) {
-      expect text.contains(expected_bar(week, index, step))
-      expect text.contains("[fixed]") == (week.jobs[index].limit is :fixed)
-      expect text.contains("[outside]") == week.outside().has(index)
-      if layout is not :narrow { expect text.contains(expected_runs(week, index)) }
-    }
+  rows = panel.filter(line => line.contains("job"))
+  expect rows.size == listed.size
+  for position, index in listed {
+    text = rows[position]
+    expect text.contains(week.names[index]) and text.contains(expected_bar(week, index, step))
+    expect text.contains("[fixed]") == (week.jobs[index].limit is :fixed)
+    expect text.contains("[outside]") == week.outside().has(index)
+    if layout is not :narrow { expect text.contains(expected_runs(week, index)) }
   }
 
   if listed.is_empty() { return }
@@ -205,7 +204,7 @@ fn check_screen(frame: Frame, layout: Layout, week: Week) {
 
   index = week.picked else return
   job = week.jobs[index]
-  expect screen.contains("• job{index}  {job.times(week.shifts[index])} for")
+  expect screen.contains("• {week.names[index]}  {job.times(week.shifts[index])} for")
   expect job.limit_text().words().all(word => screen.contains(word))
   if drawn_offer(screen) is some(minutes) {
     expect screen.contains("Better: {job.times(week.shifts[index] + minutes)} (")
@@ -219,12 +218,17 @@ fn play(jobs: [Job], keys: [Key], layout: Layout) -> Week {
   var week = Week.new(jobs)
   Fs.files["jobs"] = week.file().into_bytes()
   var program = Program.open(layout)
-  var frame = program.frame_after("")
+  program.play(edit week, keys, layout)
+  week
+}
+
+fn Program.play(edit self, edit week: Week, keys: [Key], layout: Layout) {
+  var frame = @frame_after("")
   check_screen(frame, layout, week)
 
   for key in keys {
     week.press(key, drawn_offer(frame.text()))
-    frame = program.frame_after(key.typed)
+    frame = @frame_after(key.typed)
     check_screen(frame, layout, week)
     expect key is :suggest or drawn_offer(frame.text()) is none
     expect Fs.files["jobs"] == week.file()
@@ -236,8 +240,6 @@ fn play(jobs: [Job], keys: [Key], layout: Layout) -> Week {
         == drawn_cells(frame, layout).map(cell => cell.number)
     }
   }
-
-  week
 }
 
 type Jobs = List<Job> where 1 <= it.size <= 5
@@ -262,6 +264,44 @@ test "after each key, all 168 cells and the file are the model's" (
 
   keys.push(:save)
   _ = play(jobs, keys, layout)
+}
+
+// With so few names, jobs often meet again in the edited file, and often share one.
+type NameNumber = Int where 0 <= it < 4
+type NamedJobs = List<(NameNumber, Job)> where 1 <= it.size <= 4
+type Keys = List<Key> where it.size <= 4
+
+fn named_week(jobs: NamedJobs) -> Week {
+  Week { ..Week.new(jobs.map(each => each.1)), names: jobs.map(each => "job{each.0}") }
+}
+
+test "after any edit and r, the screen, undo and the next save are the model's" (
+  jobs: NamedJobs,
+  keys: Keys,
+  edited_jobs: NamedJobs,
+) {
+  set_time_limit(120s)
+
+  // These all start in one hour, so that Tab reaches each.
+  var before = named_week(
+    jobs.map(((name, job)) => (name, Job { ..job, first_day: 0, after_midnight: 10, repeats: 0 }))
+  )
+  Fs.files["jobs"] = before.file().into_bytes()
+  var program = Program.open(:large)
+  program.play(edit before, jobs.flat_map(_ => [Key.pick_next, :five_later]) + keys, :large)
+
+  var week = named_week(edited_jobs)
+  if week.file() == before.file() { return program.play(edit before, [:reload], :large) }
+
+  Fs.files["jobs"] = week.file().into_bytes()
+  dropped = week.take_over_from(before)
+  screen = program.frame_after("r").text()
+  expect screen.contains(
+    ": {week.past.size.with_noun("move", "moves")} kept, {dropped.size} dropped."
+  )
+  expect screen.cut_text("First dropped: ").1?.words().first() == dropped.first()
+  expect screen.contains("leaves out 3 lines") and Fs.files["jobs"] == week.file()
+  program.play(edit week, [Key.save] + List.filled(week.past.size + 1, Key.undo), :large)
 }
 
 test "every key, on a week that has every shade and jobs that cross its end" {
