@@ -18,7 +18,8 @@ fn wait_for(terminal: net.Conn, edit screen: tui.Pane, text: Str) {
 }
 
 // Opens the file named jobs, types each step's keys and waits for its text, and then quits.
-fn type_into_program(steps: [(Str, Str)]) {
+// An `edited` text replaces the file as soon as it has been opened.
+fn type_into_program(steps: [(Str, Str)], edited: Str? = none) {
   program = settings.program("PROGRAM") else panic("PROGRAM isn't set")
   options = exec.Start {
     input: :terminal,
@@ -32,6 +33,8 @@ fn type_into_program(steps: [(Str, Str)]) {
   terminal = Exec.stream(child, :input) else panic("it has no terminal")
   var screen = tui.Pane.new(80, 24, 0)
   wait_for(terminal, edit screen, "q quit")
+  if edited is some(contents) { io.save("jobs", contents) }
+
   for (keys, text) in steps {
     terminal.add(keys.bytes)
     wait_for(terminal, edit screen, text)
@@ -45,9 +48,9 @@ fn type_into_program(steps: [(Str, Str)]) {
 }
 
 // Does that to a file with these contents, and returns what it holds afterward.
-fn play(contents: Str, steps: [(Str, Str)]) -> Text {
+fn play(contents: Str, steps: [(Str, Str)], edited: Str? = none) -> Text {
   io.save("jobs", contents)
-  type_into_program(steps)
+  type_into_program(steps, edited)
   io.read_text("jobs")
 }
 
@@ -90,6 +93,24 @@ fn work_on_many_jobs_with_windows() {
   if saved != fitting + outside.replace("11:00", "05:00") { panic("limits were saved wrongly") }
 }
 
+// The edit turns the file upside down, and removes the first of the 200 jobs that are moved.
+fn read_a_large_schedule_again() {
+  var lines = List.filled_by(10_000, number => "daily 02:00 10m job{number} @22:00-06:00\n")
+  edited = lines[1..].reversed().join("")
+  saved = play(
+    lines.join(""),
+    [
+      ("{"\t.".repeat(200)}s", "Press r to read it again."),
+      ("r", "199 moves kept, 1 dropped. First dropped: job0"),
+      ("r", "The file hasn't changed."),
+      ("s", "Saved"),
+    ],
+    edited,
+  )
+  for edit line in lines[..200] { line = line.replace("02:00", "02:05") }
+  if saved != lines[1..].reversed().join("") { panic("kept moves were saved wrongly") }
+}
+
 // With CR alone, all of these jobs are in one line.
 fn keep_large_unreadable_lines() {
   unreadable =
@@ -119,7 +140,11 @@ fn try_to_save_to_a_named_pipe() {
   io.remove("jobs")
   file_details.make_pipe("jobs", 0o600)
   :started(writer) = exec.start("cp source jobs", exec.Start {}) else panic("cp didn't start")
-  type_into_program([("\t.s", "Not saved: jobs: it's a pipe"), ("u", "Undone")])
+  type_into_program([
+    ("\t.s", "Not saved: jobs: it's a pipe"),
+    ("r", "Can't read the file: "),
+    ("u", "Undone"),
+  ])
   if not exec.wait_for_end(writer) is :exited(0) { panic("cp failed") }
   io.remove("jobs")
 }
@@ -128,6 +153,7 @@ fn main() {
   flatten_a_pileup()
   work_on_a_large_schedule()
   work_on_many_jobs_with_windows()
+  read_a_large_schedule_again()
   keep_large_unreadable_lines()
   hold_down_b()
   try_to_save_to_a_named_pipe()
