@@ -1,8 +1,8 @@
 // The state of the interface, and what the user can do to it. It knows nothing about the screen.
 import io
 import ./advice { Obstacle, Suggestion }
-import ./identity
-import ./job { fits, may_move }
+import ./identity { are_same_job }
+import ./job { Job, fits, may_move }
 import ./layout
 import ./notation { Timing }
 import ./plan { Plan }
@@ -83,6 +83,8 @@ pub fn App.new(take path: Path, contents: [u8]) -> App {
   claim result.path == old path and layout.describes(contents, result.plan.jobs)
   claim result.schedule.lines == layout.lines_of(contents)
   claim result.file_versions.size == 1 and result.file_versions[0].contents == contents
+  claim result.plan.is_unmoved() and result.picked is none
+  claim every shift in result.file_versions[0].shifts { shift == 0 }
 
   schedule = Schedule.parse(contents)
   plan = Plan.new(schedule.jobs())
@@ -293,8 +295,83 @@ fn App.is_unchanged(self, found: [u8]) -> Bool {
   @file_versions.any(version => version.contents[..] == found)
 }
 
+// Whether the job at `now` is the one that `earlier` had at `was`, and has its unsaved move.
+spec fn App.has_move_of(self, now: Int, earlier: App, was: Int) -> Bool {
+  are_same_job(earlier.schedule.entries, was, @schedule.entries, now)
+    and earlier.is_unsaved_move(was, @plan.jobs[now].shift)
+}
+
+// There's just one such amount, unless a save has failed since the file was last read or saved.
+spec fn App.is_unsaved_move(self, index: Int, later_by: Minute) -> Bool {
+  0 <= index < @plan.jobs.size and any version in @file_versions {
+    later_by == wrap(@plan.jobs[index].shift - version.shifts[index])
+  }
+}
+
+// Whether each job that has moved repeats its own unsaved move, and its limit allowed that.
+spec fn App.has_only_moves_of(self, earlier: App) -> Bool {
+  every now, each in @plan.jobs {
+    each.shift == 0
+      or (may_move(Job { ..each, shift: 0 }, each.shift)
+        and any was in 0..earlier.plan.jobs.size { @has_move_of(now, earlier, was) })
+  }
+}
+
+// Whether each job that's still known by its name has its unsaved move, unless its limit refused
+// it.
+spec fn App.has_all_possible_moves_of(self, earlier: App) -> Bool {
+  every was in 0..earlier.plan.jobs.size {
+    every now, each in @plan.jobs {
+      if are_same_job(earlier.schedule.entries, was, @schedule.entries, now) {
+        @has_move_of(now, earlier, was) or any later_by: Minute {
+          earlier.is_unsaved_move(was, later_by) and not may_move(each, later_by)
+        }
+      }
+    }
+  }
+}
+
+// Whether the reply names each job that was unsaved and doesn't have its move here.
+spec fn App.reports_lost_moves_of(self, earlier: App) -> Bool {
+  :reloaded(_, dropped) = @reply else return false
+  every was, each in earlier.plan.jobs {
+    (every version in earlier.file_versions { version.shifts[was] == each.shift })
+      or (any now in 0..@plan.jobs.size { @has_move_of(now, earlier, was) })
+      or dropped.has(earlier.schedule.entries[was].name)
+  }
+}
+
+spec fn found_a_change(known: [FileVersion]) -> Bool {
+  any storage.read_again(_) returned found {
+    every version in known { version.contents != found }
+  }
+}
+
 // Opens the file afresh if it has changed, and makes the unsaved moves again.
 pub fn App.reload(edit self) {
+  claim never uses files except [files.read]
+  claim storage.read_again called
+  claim before storage.read_again(path) { path == old @path }
+
+  // If the file can't be read or hasn't changed, only the reply changes.
+  claim found_a_change(old @file_versions) or identical(self, App { ..old self, reply: @reply })
+
+  // Otherwise the text that was read is the only version, and a job with no shift has its times.
+  claim if found_a_change(old @file_versions) {
+    @file_versions.size == 1
+      and (any storage.read_again(_) returned found { found == @file_versions[0].contents })
+      and every shift in @file_versions[0].shifts { shift == 0 }
+  }
+
+  claim if found_a_change(old @file_versions) {
+    @has_only_moves_of(old self)
+      and @has_all_possible_moves_of(old self)
+      and @reports_lost_moves_of(old self)
+      and @plan.has_a_step_for_each_moved_job()
+      and @cursor == old @cursor
+      and @picked is none
+  }
+
   contents = storage.read_again(@path) catch e {
     @reply = :warning("Can't read the file: {e.unquoted()}")
     return
@@ -313,6 +390,12 @@ pub fn App.reload(edit self) {
 
 // Makes here each unsaved move of `earlier` that can be made, and reports the rest.
 fn App.repeat_moves_of(edit self, earlier: App) {
+  proved require @plan.is_unmoved()
+  claim @has_only_moves_of(earlier)
+  claim @has_all_possible_moves_of(earlier)
+  claim @reports_lost_moves_of(earlier)
+  claim @plan.has_a_step_for_each_moved_job()
+
   old_indexes = identity.counterparts(@schedule.entries, earlier.schedule.entries)
   amounts: List<Minute> = List.filled_by(old_indexes.size, now => {
     was = old_indexes[now] else return 0
@@ -333,6 +416,8 @@ fn App.repeat_moves_of(edit self, earlier: App) {
 // How much later the job is than when the file was last read or saved. A save that failed counts if
 // the job's line is `found` to have the times that it wrote, or its move would be made twice.
 fn App.unsaved_move(self, index: Size, found: Timing) -> Minute {
+  claim @is_unsaved_move(index, result)
+
   timing = @schedule.entries[index].timing
   shifts = @file_versions.map(version => version.shifts[index])
   saved = shifts[1..].last_where(shift => timing.words_after(shift) == found.words_after(0))

@@ -26,8 +26,8 @@ const ramp = [
 // So that a quiet week isn't drawn in red.
 const least_for_red = 4
 
-// The scale follows the peak that the file had when it was opened, and not the current one, so that
-// the grid cools as the week gets flatter.
+// The scale follows the peak that the file had when it was last read, and not the current one, so
+// that the grid cools as the week gets flatter.
 pub fn hottest_count(opening_peak: Int) -> Int { max(opening_peak, least_for_red) }
 
 pub fn style(count: Int, opening_peak: Int) -> Style {

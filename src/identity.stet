@@ -27,24 +27,36 @@ pub fn counterparts(ours: [Entry], theirs: [Entry]) -> List<Size?> {
 
   our_positions = positions_by_name(ours)
   their_positions = positions_by_name(theirs)
-  ours.map(
-    entry => match (our_positions.get(entry.exact_name), their_positions.get(entry.exact_name)) {
-      (some(:only(_)), some(:only(other))) => other
-      else => none
-    }
-  )
+  ours.map(entry => {
+    here = our_positions[entry.exact_name]
+    there = try their_positions.get(entry.exact_name)
+    if here.first == here.last and there.first == there.last { there.first } else { none }
+  })
 }
 
-type Position = only(Size) | several
+// The first and the last job that have some name.
+data Positions { first: Size, last: Size }
 
-fn positions_by_name(entries: [Entry]) -> Map<List<u8>, Position> {
-  var positions = Map<List<u8>, Position>()
-  for index, entry in entries {
-    positions[entry.exact_name] = if positions.has(entry.exact_name) {
-      :several
-    } else {
-      :only(index)
+spec fn are_positions_in(entries: [Entry], positions: Map<List<u8>, Positions>) -> Bool {
+  (every index, entry in entries {
+    positions.get(entry.exact_name) is some(found) and found.first <= index <= found.last
+  })
+    and every name, found in positions {
+      found.first <= found.last < entries.size
+        and entries[found.first].exact_name == name
+        and entries[found.last].exact_name == name
     }
+}
+
+fn positions_by_name(entries: [Entry]) -> Map<List<u8>, Positions> {
+  claim are_positions_in(entries, result)
+
+  var positions = Map<List<u8>, Positions>()
+  for index, entry in entries {
+    invariant are_positions_in(entries[..index], positions)
+
+    first = positions.get(entry.exact_name)?.first else index
+    positions[entry.exact_name] = Positions { first, last: index }
   }
 
   positions

@@ -13,11 +13,8 @@ import ./view
 
 // The week is made from the file's own bytes, so the claims of App are about that file.
 claim before App.new(path, contents) {
-  if storage.read_again called {
-    last storage.read_again(from) returned found and from == path and found == contents
-  } else {
-    last io.read(from, _) returned found and from == path and found == contents
-  }
+  (any io.read(from, _) returned found { from == path and found == contents })
+    or any storage.read_again(from) returned found { from == path and found == contents }
 }
 
 // Nothing but App.save writes a file, and it does so only through storage.save.

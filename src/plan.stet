@@ -121,15 +121,43 @@ pub spec fn is_made(job: Job, later_by: Minute) -> Bool {
   later_by != 0 and may_move(job, later_by)
 }
 
+pub spec fn Plan.is_unmoved(self) -> Bool {
+  @history.is_empty() and every each in @jobs { each.shift == 0 }
+}
+
+// Whether undo would put back each moved job in one step, from the last to the first, and then
+// stop.
+pub spec fn Plan.has_a_step_for_each_moved_job(self) -> Bool {
+  (every index, each in @jobs {
+    (each.shift != 0) == any step in @history { step.index == index }
+  })
+    and every later, step in @history {
+      step.shift_before == 0 and every earlier in 0..later { @history[earlier].index < step.index }
+    }
+}
+
 // Moves each job in turn by its own amount, unless its limit refuses that.
 pub fn Plan.move_each(edit self, amounts: [Minute]) {
   require amounts.size == @jobs.size
+  proved require @is_unmoved()
   claim @jobs.size == amounts.size and every index, before in old @jobs {
     @jobs[index]
       == if is_made(before, amounts[index]) { before.moved(amounts[index]) } else { before }
   }
 
+  claim @has_a_step_for_each_moved_job()
+
   for index, later_by in amounts {
+    invariant @has_a_step_for_each_moved_job()
+    invariant @jobs.size == amounts.size and every at, before in old @jobs {
+      @jobs[at]
+        == if at < index and is_made(before, amounts[at]) {
+          before.moved(amounts[at])
+        } else {
+          before
+        }
+    }
+
     if later_by != 0 and @jobs[index].refusal(later_by) is none { @move(index, later_by) }
   }
 }
