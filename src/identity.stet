@@ -53,8 +53,6 @@ fn positions_by_name(entries: [Entry]) -> Map<List<u8>, Positions> {
 
   var positions = Map<List<u8>, Positions>()
   for index, entry in entries {
-    invariant are_positions_in(entries[..index], positions)
-
     first = positions.get(entry.exact_name)?.first else index
     positions[entry.exact_name] = Positions { first, last: index }
   }

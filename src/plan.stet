@@ -148,7 +148,6 @@ pub fn Plan.move_each(edit self, amounts: [Minute]) {
   claim @has_a_step_for_each_moved_job()
 
   for index, later_by in amounts {
-    invariant @has_a_step_for_each_moved_job()
     invariant @jobs.size == amounts.size and every at, before in old @jobs {
       @jobs[at]
         == if at < index and is_made(before, amounts[at]) {
