@@ -100,9 +100,17 @@ fn check_hour(frame: Frame, layout: Layout, week: Week) {
   panel = screen.lines().filter(line => line.starts_with("│"))
   listed = week.listed()
   step = if layout is :large { 1 } else { 2 }
+
+  // A list that's longer than the panel, less its two rows of heading, shows the picked job's page.
+  room = panel.size - 2
+  first = (listed.find_where(index => week.picked == index) else 0) / room * room
+  page = listed[first..].first_items(room)
+  expect screen.contains("{first + 1}–{first + page.size} of {listed.size},")
+    == (listed.size > room)
+
   rows = panel.filter(line => line.contains("job"))
-  expect rows.size == listed.size
-  for position, index in listed {
+  expect rows.size == page.size
+  for position, index in page {
     text = rows[position]
     expect text.contains(week.names[index]) and text.contains(expected_bar(week, index, step))
     expect text.contains("[fixed]") == (week.jobs[index].limit is :fixed)
@@ -325,6 +333,13 @@ test "every key, on a job that's fixed, one that fits and one that's outside" {
     Job { ..late, limit: :window(Window { slack_before: -1, slack_after: 70, is_daily: true }) },
   ]
   _ = play(jobs, List.filled(each(0..3), Key.pick_next) + Key.all + Key.all.reversed(), :usual)
+}
+
+test "a long offer on a narrow screen leaves room for one page of the list" {
+  short = Job { first_day: 0, more_days: 0, after_midnight: 0, length: 2 }
+  window = Window { slack_before: -1, slack_after: 1 }
+  outside = Job { ..short, repeats: 1, length: 1, limit: :window(window) }
+  _ = play([outside, short], [:pick_next, :suggest, :accept], :narrow)
 }
 
 test "a nudge that makes a pileup worse than red turns it magenta" {
