@@ -115,6 +115,62 @@ test "bytes that aren't text, and other systems' line endings, survive a save" {
   expect main() == 0 and Fs.files["jobs"] == concat(["\u{feff}mon 02:05", rest])
 }
 
+// What has been drawn so far.
+fn screen_text() -> Text {
+  var screen = tui.Pane.new(80, 24, 0)
+  _ = screen.push(Stdout.out)
+  screen.frame(0).text()
+}
+
+fn write_file(contents: Str) { Fs.files["jobs"] = copy contents.bytes }
+
+test "a dropped move is counted and listed, though r and s arrive together" {
+  run_as_written()
+  write_file("mon 02:00 1h alpha\nmon 02:00 1h beta\n")
+  Stdin.after(1s, "j.j.")
+  Stdin.after(3s, "rs")
+  Stdin.after(5s, "\x1b[Cr")
+  Stdin.after(7s, "q")
+  (code, _) = tasks.all(main, () => {
+    _ = tasks.sleep(2s)
+    write_file("mon 02:00 1h alpha2\nmon 02:00 1h beta\n")
+    for reply in ["Saved the new times of 1 job.", "The file hasn't changed."] {
+      _ = tasks.sleep(2s)
+      expect screen_text().contains(reply) and screen_text().contains("1 dropped move")
+    }
+  })
+
+  expect code == 0 and Fs.files["jobs"] == "mon 02:00 1h alpha2\nmon 02:05 1h beta\n"
+  expect Log.lines == ["heatgrid: dropped: mon 02:05 1h alpha"]
+}
+
+test "dropped moves are listed with their limits, before the unsaved ones" {
+  run_as_written()
+  contents = "mon 02:00 1h alpha @mon\nmon 02:00 1h beta\n"
+  write_file(contents)
+  Stdin.after(1s, "k>j.")
+  Stdin.after(3s, "r")
+  Stdin.after(5s, "r")
+  Stdin.after(7s, "k<\x03")
+  (code, _) = tasks.all(main, () => {
+    for text in ["", contents] {
+      _ = tasks.sleep(2s)
+      write_file(text)
+    }
+
+    _ = tasks.sleep(2s)
+    expect screen_text().contains("Peak 2 at Mon 02:00")
+    expect screen_text().contains("2 dropped moves")
+  })
+
+  expect code == 130
+  expect Log.lines == [
+    "heatgrid: dropped: mon 02:05 1h alpha @mon",
+    "heatgrid: dropped: mon 03:00 1h beta",
+    "heatgrid: not saved: line 2: mon 01:00 1h beta",
+  ]
+}
+
 const sample: [u8] = embed "../sample.jobs"
 
 test "the sample has limits, which its jobs fit, and its backup is offered a time at night" {
