@@ -4,6 +4,7 @@ import system { FakeDisk, FakeEnv, FakeLog, FakeStdin, FakeStdout }
 import tasks
 import unix { FakeTerminal }
 import extra/tui { Color }
+import ./model { Key }
 
 const nightly = "# Nightly\ndaily 02:00 30m backup\ndaily 02:00 10m logs\n"
 
@@ -169,6 +170,66 @@ test "dropped moves are listed with their limits, before the unsaved ones" {
     "heatgrid: dropped: mon 03:00 1h beta",
     "heatgrid: not saved: line 2: mon 01:00 1h beta",
   ]
+}
+
+// What an editor makes of a job's line.
+table Fate   | line: Str                              | drops_move: Bool {
+  untouched  | "mon 02:00 1h NAME @mon"               | false
+  retimed    | "tue 04:00 2h NAME"                    | false
+  renamed    | "mon 02:00 1h NAME-new"                | true
+  removed    | ""                                     | true
+  unreadable | "mon 02:00 1h 5m NAME"                 | true
+  doubled    | "mon 02:00 1h NAME\ntue 02:00 1h NAME" | true
+  fixed      | "tue 04:00 2h NAME @fixed"             | true
+  hemmed_in  | "mon 02:00 1h NAME @02:00-03:00"       | true
+}
+
+type Round = Int where 0 <= it < 3
+type Edits = List<(Round, Fate)> where 1 <= it.size <= 4
+type Keys = List<Key> where it.size <= 3
+type Exit = quit | ctrl_c | signal | input_ends | output_is_lost | terminal_is_gone
+
+test "whatever follows r, and however the program ends, each dropped move is listed first" (
+  edits: Edits,
+  keys: Keys,
+  exit: Exit,
+) {
+  set_time_limit(120s)
+  run_as_written()
+  var lines = List.filled_by(edits.size, at => Fate.untouched.line.replace("NAME", "job{at}"))
+  write_file(lines.join("\n"))
+  Stdin.after(1s, "k.".repeat(edits.size))
+  Stdin.after(3s, "r")
+  Stdin.after(5s, "r")
+  Stdin.after(7s, "r" + keys.map(key => key.typed).join(""))
+  match exit {
+    :quit | :output_is_lost | :terminal_is_gone => Stdin.after(7s, "qd")
+    :ctrl_c => Stdin.after(7s, "\x03")
+    :signal => Signals.after(8s, :term)
+    :input_ends => Stdin.stays_open = false
+  }
+
+  var expected = List<Text>()
+  _ = tasks.all(() => {
+    for round in 0..3 {
+      _ = tasks.sleep(2s)
+      for at, (edited_in, fate) in edits {
+        if edited_in != round { continue }
+        lines[at] = fate.line.replace("NAME", "job{at}")
+        if fate.drops_move {
+          expected.push("heatgrid: dropped: mon 02:05 1h job{at} @mon")
+        }
+      }
+
+      write_file(lines.join("\n"))
+    }
+
+    Stdout.lost = exit is :output_is_lost
+    Terminal.attached = exit is not :terminal_is_gone
+  }, main)
+
+  expect Log.lines.first_items(expected.size) == expected
+  expect Log.lines.count(line => line.contains("dropped")) == expected.size
 }
 
 const sample: [u8] = embed "../sample.jobs"

@@ -121,6 +121,7 @@ pub data Week {
   saved_shifts: List<Int>,
   // Which job each move was of, and all the shifts before it.
   past: List<(Int, List<Int>)> = [],
+  dropped_count: Int = 0,
   opening_peak: Int = 0,
   cursor: Int = 0,
   picked: Int? = none,
@@ -216,6 +217,7 @@ pub fn Week.take_over_from(edit self, before: Week) -> List<Text> {
     if before.shifts[was] != before.saved_shifts[was] and not kept.has(name) { dropped.push(name) }
   }
 
+  @dropped_count = before.dropped_count + dropped.size
   dropped
 }
 

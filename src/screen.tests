@@ -200,6 +200,12 @@ fn Program.frame_after(edit self, keys: Str) -> Frame {
   @session.render((edit provider) => with ui.View = edit provider { view.show(edit @app) })
 }
 
+// The number that's shown before these words, or 0 if they aren't there.
+fn count_before(screen: Str, words: Str) -> Int? {
+  (before, some(_)) = screen.cut_text(words) else return 0
+  before.words().last()?.to_int()
+}
+
 fn check_screen(frame: Frame, layout: Layout, week: Week) {
   screen = frame.text()
   check_grid(frame, layout, week)
@@ -209,6 +215,7 @@ fn check_screen(frame: Frame, layout: Layout, week: Week) {
 
   notice = screen.lines().first_where(line => line.contains("Press w"))
   expect (notice?.cut(' ').0.to_int() else 0) == week.outside().size
+  expect count_before(screen, "dropped move") == week.dropped_count
 
   index = week.picked else return
   job = week.jobs[index]
