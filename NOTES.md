@@ -29,7 +29,7 @@
     windows outside them.
 11. Every offer fits the job's windows, and is the best start that does.
 12. A job with no limit may be moved anywhere, and is never outside.
-13. `r` never drops an unsaved move without telling me.
+13. Every move that `r` drops is counted on the screen and listed at exit, whatever keys follow.
 14. After `r` reads a changed file, every job without a kept move has the times that the file gives it.
 15. `r` never writes the file.
 
@@ -74,7 +74,9 @@
   and inner spaces.
 - `r` judges a move as one nudge, from the job's time in the new file and by its limit there. Undoing a
   saved move is an unsaved move like any other.
-- The first dropped job's name is shown up to twice the screen's width. Dropped moves aren't listed at exit.
+- The first dropped job's name is shown up to twice the screen's width.
+- The moves that one `r` drops are listed in the old file's order, each with the duration and limit that its
+  job had there. A move stays counted and listed even if I make it again.
 - `r` refuses a pipe or a device, and doesn't wait for it.
 - A save replaces the file, and doesn't write into it. README.md gives the limits of that.
 - A save can fail after it has replaced the file, which a power cut could still take back. The jobs that

@@ -6,7 +6,7 @@ import ./job { Job, fits, may_move }
 import ./layout
 import ./notation { Timing }
 import ./plan { Plan }
-import ./schedule { Schedule, revision_has_the_moved_jobs }
+import ./schedule { Entry, Schedule, revision_has_the_moved_jobs }
 import ./storage
 import ./week { Hour, Minute, hours_per_week, minutes_per_hour, wrap }
 
@@ -39,6 +39,9 @@ pub type Dialog = help | unreadable_lines | quit
 // Bytes that were read from the file or written to it, and the shift that each job has in them.
 data FileVersion { contents: Frozen<List<u8>>, shifts: List<Minute> }
 
+// A job's line in the old file, and how far it had been moved from there.
+pub data DroppedMove { entry: Entry, shift: Minute }
+
 pub type App {
   pub readonly path: Path,
   pub readonly schedule: Frozen<Schedule>,
@@ -47,6 +50,8 @@ pub type App {
   // What the file may hold: the version that was last read or saved, and those of any later saves
   // that failed but may have replaced it. The schedule itself stays as it was last read.
   file_versions: List<FileVersion>,
+  // Every move that a reload has dropped, in that order.
+  pub readonly dropped: Frozen<List<DroppedMove>>,
   pub readonly opening_peak: Int,
   pub readonly cursor: Hour,
   // A job stays picked when it leaves the cursor's cell, so that it can be nudged further.
@@ -62,6 +67,9 @@ pub type App {
   }
   claim every method { identical(@path, old @path) }
   claim every method except [reload] { identical(@schedule, old @schedule) }
+  // A dropped move is never forgotten.
+  claim every method { (old @dropped).is_prefix_of(@dropped) }
+  claim every method except [reload] { identical(@dropped, old @dropped) }
   claim every method except [save, reload] { @file_versions == old @file_versions }
   claim if @picked is some(index) { index < @plan.jobs.size }
   // An offer is always for the picked job, and for the week as it is now.
@@ -83,7 +91,7 @@ pub fn App.new(take path: Path, contents: [u8]) -> App {
   claim result.path == old path and layout.describes(contents, result.plan.jobs)
   claim result.schedule.lines == layout.lines_of(contents)
   claim result.file_versions.size == 1 and result.file_versions[0].contents == contents
-  claim result.plan.is_unmoved() and result.picked is none
+  claim result.plan.is_unmoved() and result.picked is none and result.dropped.is_empty()
   claim every shift in result.file_versions[0].shifts { shift == 0 }
 
   schedule = Schedule.parse(contents)
@@ -99,6 +107,7 @@ pub fn App.new(take path: Path, contents: [u8]) -> App {
     reply: opening_reply(schedule),
     schedule: Frozen.of(schedule),
     file_versions: [FileVersion { contents: Frozen.of(copy contents), shifts: plan.shifts() }],
+    dropped: Frozen.of([]),
     opening_peak: plan.peak(),
     cursor: plan.peak_minute() / minutes_per_hour,
     plan,
@@ -331,13 +340,14 @@ spec fn App.has_all_possible_moves_of(self, earlier: App) -> Bool {
   }
 }
 
-// Whether the reply names each job that was unsaved and doesn't have its move here.
-spec fn App.reports_lost_moves_of(self, earlier: App) -> Bool {
-  :reloaded(_, dropped) = @reply else return false
-  every was, each in earlier.plan.jobs {
+// Whether `dropped` has each job that was unsaved and doesn't have its move here, and the reply
+// names just those in `dropped`.
+spec fn App.reports_lost_moves_of(self, earlier: App, dropped: [DroppedMove]) -> Bool {
+  :reloaded(_, names) = @reply else return false
+  names == dropped.map(each => each.entry.name) and every was, each in earlier.plan.jobs {
     (every version in earlier.file_versions { version.shifts[was] == each.shift })
       or (any now in 0..@plan.jobs.size { @has_move_of(now, earlier, was) })
-      or dropped.has(earlier.schedule.entries[was].name)
+      or dropped.has(DroppedMove { entry: earlier.schedule.entries[was], shift: each.shift })
   }
 }
 
@@ -366,7 +376,7 @@ pub fn App.reload(edit self) {
   claim if found_a_change(old @file_versions) {
     @has_only_moves_of(old self)
       and @has_all_possible_moves_of(old self)
-      and @reports_lost_moves_of(old self)
+      and @reports_lost_moves_of(old self, @dropped[(old @dropped).size..])
       and @plan.has_a_step_for_each_moved_job()
       and @cursor == old @cursor
       and @picked is none
@@ -384,16 +394,17 @@ pub fn App.reload(edit self) {
 
   var fresh = App.new(@path, contents)
   fresh.cursor = @cursor
-  fresh.repeat_moves_of(self)
+  dropped = fresh.repeat_moves_of(self)
+  fresh.dropped = Frozen.of(@dropped[..] + dropped)
   self = fresh
 }
 
-// Makes here each unsaved move of `earlier` that can be made, and reports the rest.
-fn App.repeat_moves_of(edit self, earlier: App) {
+// Makes here each unsaved move of `earlier` that can be made, and returns the rest.
+fn App.repeat_moves_of(edit self, earlier: App) -> List<DroppedMove> {
   proved require @plan.is_unmoved()
   claim @has_only_moves_of(earlier)
   claim @has_all_possible_moves_of(earlier)
-  claim @reports_lost_moves_of(earlier)
+  claim @reports_lost_moves_of(earlier, result)
   claim @plan.has_a_step_for_each_moved_job()
 
   old_indexes = identity.counterparts(@schedule.entries, earlier.schedule.entries)
@@ -406,11 +417,15 @@ fn App.repeat_moves_of(edit self, earlier: App) {
 
   new_indexes = identity.counterparts(earlier.schedule.entries, @schedule.entries)
   unsaved = earlier.unsaved()
-  dropped = unsaved.filter(
-    was => not (new_indexes[was] is some(now) and @plan.jobs[now].shift == amounts[now])
-  )
-  @reply =
-    :reloaded(unsaved.size - dropped.size, dropped.map(was => earlier.schedule.entries[was].name))
+  dropped = unsaved
+    .filter(was => not (new_indexes[was] is some(now) and @plan.jobs[now].shift == amounts[now]))
+    .map(was => DroppedMove {
+      entry: earlier.schedule.entries[was],
+      shift: earlier.plan.jobs[was].shift,
+    })
+
+  @reply = :reloaded(unsaved.size - dropped.size, dropped.map(each => each.entry.name))
+  dropped
 }
 
 // How much later the job is than when the file was last read or saved. A save that failed counts if

@@ -24,6 +24,7 @@ pub fn show(app: App) {
   if listed.is_empty() {
     return ui.panel(
       hour,
+      width: :fill,
       height: :fill,
       () => ui.label(" Nothing runs in this hour.", style: muted),
     )

@@ -8,8 +8,10 @@ import system
 import terminal
 import extra/term_ui as ui
 import ./app { App }
+import ./schedule { Entry }
 import ./storage
 import ./view
+import ./week { Minute }
 
 // The week is made from the file's own bytes, so the claims of App are about that file.
 claim before App.new(path, contents) {
@@ -46,13 +48,24 @@ fn run_on_screen(edit app: App) -> ui.Ending {
   ending
 }
 
-// The work isn't lost after a slip of the finger, a signal or a file that couldn't be saved.
-fn list_unsaved(app: App) {
+// The job's line, if it were `shift` later, without its spacing or comment.
+fn moved_line(entry: Entry, shift: Minute) -> LogLine {
+  (days, start) = entry.timing.words_after(shift)
+  var line = "{days} {start} {entry.duration_text} {entry.name}"
+  if entry.limit is not :any_time { line.add(" {entry.limit_text}") }
+  system.unquoted_line(line)
+}
+
+// The work isn't lost after a reload, a slip of the finger, a signal or a save that failed.
+fn list_lost_moves(app: App) {
+  for move in app.dropped {
+    Log.line("heatgrid: dropped: {moved_line(move.entry, move.shift)}")
+  }
+
   for index in app.unsaved() {
     entry = app.schedule.entries[index]
-    var line = "line {entry.line + 1}: {app.timing_text(index)} {entry.duration_text} {entry.name}"
-    if entry.limit is not :any_time { line.add(" {entry.limit_text}") }
-    Log.line("heatgrid: not saved: {system.unquoted_line(line)}")
+    line = moved_line(entry, app.plan.jobs[index].shift)
+    Log.line("heatgrid: not saved: line {entry.line + 1}: {line}")
   }
 }
 
@@ -61,10 +74,11 @@ fn main() -> u8 {
   contents = io.read(options.file.path()) catch e { return io.report(1, "heatgrid: {e}") }
   var app = App.new(options.file.path(), contents)
   ending = run_on_screen(edit app) catch e {
+    list_lost_moves(app)
     return io.report(1, "heatgrid: can't use the terminal: {e}")
   }
 
-  list_unsaved(app)
+  list_lost_moves(app)
   match ending {
     :quit => 0
     :interrupted => 130  // as a shell reports Ctrl-C

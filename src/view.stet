@@ -23,7 +23,7 @@ pub fn show(edit app: App) {
       grid.draw(edit frame, app, rows_per_day)
     })
 
-    cell.show(app)
+    with_footer(loss_counts(app), () => cell.show(app))
     outside_notice(app.plan.outside_count())
     picked_job(app, columns)
     show_reply(app, app.reply, columns)
@@ -94,6 +94,34 @@ fn header(app: App, is_wide: Bool) {
         style: heat.style(peak, app.opening_peak),
       )
     }
+  })
+}
+
+// These aren't part of the reply, which the next key can replace before it's drawn.
+fn loss_counts(app: App) -> List<Text> {
+  var counts = List<Text>()
+  dropped = app.dropped.size
+  if dropped > 0 {
+    counts.push(dropped.with_noun("dropped move", "dropped moves"))
+  }
+
+  counts
+}
+
+// Writes these at the right end of the panel's bottom border, where they take no row from the rest.
+fn with_footer(notices: [Text], panel: fn()) {
+  if notices.is_empty() { return panel() }
+
+  ui.row(height: :fill, () => {
+    panel()
+
+    // An overlay goes below the element before it, so the spacer ends one row short of the panel.
+    ui.column(width: :fixed(0), () => {
+      ui.spacer()
+      style = Style { color: :yellow, bold: true, reverse: true }
+      ui.overlay(:below, () => ui.label(" {notices.join(", ")} ", style: style))
+      ui.label("")
+    })
   })
 }
 
