@@ -84,6 +84,22 @@ test "r doesn't make a move twice, or lose a later one, whether or not a failed 
   expect Fs.files["jobs"] == expected
 }
 
+test "a failed save counts for a line that has what it wrote, however that's spelled" {
+  contents = "mon 02:00 1h a\nmon 02:00 1h b\n"
+  Fs.files["jobs"] = copy contents.bytes
+  var app = App.new("jobs", contents)
+  app.perform(:pick_next)
+  app.perform(:nudge(5))
+  Fs.failing_changes = [each(0..10)]
+  app.save()
+  Fs.failing_changes = []
+  app.perform(:nudge(5))
+  Fs.files["jobs"] = concat(["Mon ", Fs.files["jobs"]["mon 0".size..]])
+  app.reload()
+  app.save()
+  expect Fs.files["jobs"] == "Mon 02:10 1h a\nmon 02:00 1h b\n"
+}
+
 test "r doesn't take what a failed save left for a change" {
   var app = app_after_a_faulty_save()
   unsaved = app.unsaved()

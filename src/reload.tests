@@ -109,6 +109,27 @@ test "a move is judged from the job's new time, by its new limit" {
   program.expect_after("j", ["• a  mon {time}"])
 }
 
+test "a move that I made in the editor too is kept where it is, whatever the new limit" {
+  var program = opened("mon,tue,wed 02:00 1h alpha\n", "j>")
+  write_file("Mon-Wed 3:00 2h alpha {each("@fixed", "", "@03:00-05:00", "@sat")}\n")
+  program.expect_after("r", ["1 move kept, 0 dropped.", "Peak 1 at Mon 03:00"], hidden: ["unsaved"])
+  program.expect_after("u", ["There's nothing to undo."], hidden: ["dropped"])
+  program.expect_after("s", ["There's nothing to save."])
+}
+
+test "a move is made again from any other days or start" {
+  (edited, moved) = each(
+    ("mon-wed 05:00", "mon-wed 06:00"),
+    ("mon-thu 03:00", "mon-thu 04:00"),
+    ("mon-wed 03:00/6h", "mon-wed 04:00/6h"),
+  )
+  var program = opened("mon,tue,wed 02:00 1h alpha\n", "j>")
+  write_file("{edited} 1h alpha\n")
+  program.expect_after("r", ["1 move kept, 0 dropped.", "1 unsaved"])
+  program.expect_after("s", ["Saved"])
+  expect Fs.files["jobs"] == "{moved} 1h alpha\n"
+}
+
 test "the job that's named is the first dropped in the old file, whatever the reason" {
   var program = opened("mon 02:00 1h one\nmon 02:00 1h two\nmon 02:00 1h three\n", "k.k.k.")
   write_file("mon 02:00 1h three @fixed\nmon 02:00 1h one @fixed\n")
