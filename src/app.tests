@@ -1,5 +1,6 @@
 import system { FakeDisk }
 import tasks
+import ./model { Spelling }
 
 with Fs, Disk, FileInfo, FileControl = FakeDisk.new()
 
@@ -149,6 +150,40 @@ test "through any moves and failed saves, what counts as saved is in the file" (
     if app.unsaved().is_empty() {
       expect Fs.files["jobs"] == "{app.timing_text(0)} 30m backup\n"
     }
+  }
+}
+
+type Distance = Int where -1500 <= it <= 1500
+type Save = not_tried | sound | faulty(FaultStep)
+type Moves = List<(Distance, Save)> where 1 <= it.size <= 4
+
+test "if a line has the times that I moved it to, or that a save left, r puts it where I had it" (
+  written: model.Job,
+  moves: Moves,
+  spelling: Spelling,
+) {
+  Fs.files["jobs"] = "{written.times(0)} 1m a".into_bytes()
+  var app = App.new("jobs", Fs.files["jobs"]), moved = 0, in_file = 0
+  app.perform(:pick_next)
+  for (minutes, save) in moves {
+    app.perform(:nudge(minutes))
+    moved += minutes
+    if save is :faulty(step) { Fs.failing_changes = [step] }
+    if save is not :not_tried { app.save() }
+    Fs.failing_changes = []
+    if Fs.files["jobs"] == "{written.times(moved)} 1m a" { in_file = moved }
+  }
+
+  (edited_to, limit) = each((moved, written.limit_text()), (in_file, Text()))
+  Fs.files["jobs"] = "{written.respelled_times(edited_to, spelling)} 2m a {limit}".into_bytes()
+  app.reload()
+
+  reread = app.plan.jobs[0]
+  expect reread.starts.map(start => (start + reread.shift) % 10080).sorted()
+    == written.starts(moved).sorted()
+  expect app.dropped.is_empty()
+  if edited_to == moved {
+    expect app.unsaved().is_empty() and app.plan.history.is_empty()
   }
 }
 

@@ -46,6 +46,25 @@ pub fn Job.times(self, shift: Int) -> Text {
   "{days_word} {clock(first)}{repeat}"
 }
 
+// Ways to write the same days and start.
+pub data Spelling { lists_days: Bool, has_short_hour: Bool, has_loose_repeat: Bool }
+
+pub fn Job.respelled_times(self, shift: Int, spelling: Spelling) -> Text {
+  first = @first_day * 1440 + @after_midnight + shift
+  var words: List<Text> = @times(shift).words().map(word => "{word}")
+  if spelling.lists_days {
+    names = List.filled_by(@more_days + 1, day => day_name(first + day * 1440).upper_ascii())
+    words[0] = names.reversed().join(",")
+  }
+
+  if spelling.has_loose_repeat {
+    end = clock(first + (@repeats + 1) * @interval - 1)
+    words[1] = clock(first) + if @repeats == 0 { "/24h" } else { "-{end}/{@interval * 60}s" }
+  }
+
+  "{words[0]} {words[1].trim_prefix(if spelling.has_short_hour { "0" } else { "" })}"
+}
+
 pub fn Job.starts(self, shift: Int) -> List<Int> {
   var starts = List<Int>()
   for day in @first_day..=@first_day + @more_days {
@@ -167,6 +186,10 @@ pub fn Week.outside(self) -> List<Int> {
     .filter(index => not @jobs[index].starts_outside(@shifts[index]).is_empty())
 }
 
+pub fn Week.unsaved_count(self) -> Int {
+  List.filled_by(@jobs.size, at => @shifts[at] != @saved_shifts[at]).count(differs => differs)
+}
+
 pub fn Week.file(self) -> Text {
   var text = "# Mon 00:00\n"
   for index, job in @jobs {
@@ -202,16 +225,20 @@ pub fn Week.press(edit self, key: Key, offered: Int?) {
 // Takes over from `before`, as `r` does when it finds this week in the file. Returns the names of
 // the jobs whose moves were dropped.
 pub fn Week.take_over_from(edit self, before: Week) -> List<Text> {
+  var kept = List<Text>()
   for index, name in copy @names {
     was = before.names.find(name) else continue
     minutes = before.shifts[was] - before.saved_shifts[was]
+    if minutes == 0 or (before.names + @names).count(each => each == name) != 2 { continue }
+
     @picked = index
-    if minutes != 0 and (before.names + @names).count(each => each == name) == 2 { @nudge(minutes) }
+    is_there = @jobs[index].times(0) == before.jobs[was].times(before.shifts[was])
+    if is_there { kept.push(name) } else { @nudge(minutes) }
   }
 
   @picked = none
   @cursor = before.cursor
-  kept = @past.map(((index, _)) => @names[index])
+  kept += @past.map(((index, _)) => @names[index])
   var dropped = List<Text>()
   for was, name in before.names {
     if before.shifts[was] != before.saved_shifts[was] and not kept.has(name) { dropped.push(name) }

@@ -85,9 +85,7 @@ fn check_header(header: Str, week: Week) {
   minute = load.find(peak) else panic("the peak is reached")
   expect header.contains(" Peak {peak} at {model.day_name(minute)} {model.clock(minute)}")
 
-  unsaved = List
-    .filled_by(week.jobs.size, at => week.shifts[at] != week.saved_shifts[at])
-    .count(differs => differs)
+  unsaved = week.unsaved_count()
   expect if unsaved == 0 {
     not header.contains("unsaved")
   } else {
@@ -311,9 +309,8 @@ test "after any edit and r, the screen, undo and the next save are the model's" 
   Fs.files["jobs"] = week.file().into_bytes()
   dropped = week.take_over_from(before)
   screen = program.frame_after("r").text()
-  expect screen.contains(
-    ": {week.past.size.with_noun("move", "moves")} kept, {dropped.size} dropped."
-  )
+  kept = before.unsaved_count() - dropped.size
+  expect screen.contains(": {kept.with_noun("move", "moves")} kept, {dropped.size} dropped.")
   expect screen.cut_text("First dropped: ").1?.words().first() == dropped.first()
   expect screen.contains("leaves out 3 lines") and Fs.files["jobs"] == week.file()
   program.play(edit week, [Key.save] + List.filled(week.past.size + 1, Key.undo), :large)
