@@ -1,9 +1,8 @@
 # Notes
 
 ## Open questions
-- Does a save that failed, but did replace the file, count as the last save for `r`? If it didn't, `r`
-  would make its moves twice. So it counts for each job whose line has the times that it wrote. If that
-  leaves nothing to move, the move counts as kept, and there's nothing to save or undo.
+- For `r`, does a job's "start" include its repeat? It's taken to be the whole START word. So if I move
+  `mon 02:00/6h` to 03:00, and edit it to `mon 03:00/4h`, that's another edit, and `r` puts it at 04:00.
 
 ## Rules that must always hold
 1. A cell shows the most jobs that really run at the same moment in it. Jobs that only share the
@@ -32,6 +31,7 @@
 13. Every move that `r` drops is counted on the screen and listed at exit, whatever keys follow.
 14. After `r` reads a changed file, every job without a kept move has the times that the file gives it.
 15. `r` never writes the file.
+16. `r` never moves a job whose new line already has the days and start that I moved it to.
 
 ## Other rules
 - A job that overlaps itself counts once for each run, so one that starts every 5 minutes and takes 12
@@ -74,7 +74,10 @@
   and inner spaces.
 - `r` judges a move as one nudge, from the job's time in the new file and by its limit there. Undoing a
   saved move is an unsaved move like any other.
-- The first dropped job's name is shown up to twice the screen's width.
+- For `r`, two lines have the same days and start if their runs start at the same minutes of the week, as with
+  `daily 23:55/1h` and `mon-sun 0:55/60m`. If my move changed no run, as from `daily 00:00/1h` to `01:00/1h`,
+  the first start has to match too.
+ name is shown up to twice the screen's width.
 - The moves that one `r` drops are listed in the old file's order, each with the duration and limit that its
   job had there. A move stays counted and listed even if I make it again.
 - `r` refuses a pipe or a device, and doesn't wait for it.

@@ -2,13 +2,12 @@
 import io
 import ./advice { Obstacle, Suggestion }
 import ./identity { are_same_job }
-import ./job { Job, fits, may_move }
+import ./job { Job, are_starts_later, fits, may_move }
 import ./layout
-import ./notation { Timing }
 import ./plan { Plan }
 import ./schedule { Entry, Schedule, revision_has_the_moved_jobs }
 import ./storage
-import ./week { Hour, Minute, hours_per_week, minutes_per_hour, wrap }
+import ./week { Hour, Minute, TimeOfDay, hours_per_week, minutes_per_day, minutes_per_hour, wrap }
 
 pub type Command =
   | look(hours: Int)
@@ -307,13 +306,51 @@ fn App.is_unchanged(self, found: [u8]) -> Bool {
 // Whether the job at `now` is the one that `earlier` had at `was`, and has its unsaved move.
 spec fn App.has_move_of(self, now: Int, earlier: App, was: Int) -> Bool {
   are_same_job(earlier.schedule.entries, was, @schedule.entries, now)
-    and earlier.is_unsaved_move(was, @plan.jobs[now].shift)
+    and earlier.is_unsaved_move(was, @plan.jobs[now].starts, @plan.jobs[now].shift)
 }
 
-// There's just one such amount, unless a save has failed since the file was last read or saved.
-spec fn App.is_unsaved_move(self, index: Int, later_by: Minute) -> Bool {
-  0 <= index < @plan.jobs.size and any version in @file_versions {
-    later_by == wrap(@plan.jobs[index].shift - version.shifts[index])
+// Whether `later_by` is what's left of the job's move, if its new line has these starts. It's
+// measured from a version of the file, or is nothing if the line has all of the move.
+spec fn App.is_unsaved_move(self, index: Int, starts: [Minute], later_by: Minute) -> Bool {
+  moved = @plan.jobs.get(index) else return false
+  (any version in @file_versions { later_by == wrap(moved.shift - version.shifts[index]) })
+    or (later_by == 0 and are_starts_later(moved.starts, starts, moved.shift))
+}
+
+// Whether this would move a job whose new line already has its moved times. Or else its line has
+// the runs that it had here or in some version of the file, and this would take them elsewhere.
+spec fn App.is_doubled_move(
+  self,
+  index: Int,
+  first: Int,
+  starts: [Minute],
+  later_by: Minute,
+) -> Bool {
+  opaque
+  moved = @plan.jobs.get(index) else return false
+  entry = @schedule.entries.get(index) else return false
+  has_moved_runs = are_starts_later(moved.starts, starts, moved.shift)
+  has_saved_runs = any version in @file_versions {
+    version.shifts.get(index) is some(shift) and are_starts_later(moved.starts, starts, shift)
+  }
+
+  is_there = has_moved_runs and first == (entry.timing.first + moved.shift) % 1440
+  gets_there = are_starts_later(moved.starts, starts, wrap(moved.shift - later_by))
+  later_by != 0 and (is_there or ((has_moved_runs or has_saved_runs) and not gets_there))
+}
+
+spec fn App.has_no_doubled_move_of(self, earlier: App) -> Bool {
+  every was in 0..earlier.plan.jobs.size {
+    every now, each in @plan.jobs {
+      if are_same_job(earlier.schedule.entries, was, @schedule.entries, now) {
+        not earlier.is_doubled_move(
+          was,
+          @schedule.entries[now].timing.first,
+          each.starts,
+          each.shift,
+        )
+      }
+    }
   }
 }
 
@@ -333,7 +370,7 @@ spec fn App.has_all_possible_moves_of(self, earlier: App) -> Bool {
     every now, each in @plan.jobs {
       if are_same_job(earlier.schedule.entries, was, @schedule.entries, now) {
         @has_move_of(now, earlier, was) or any later_by: Minute {
-          earlier.is_unsaved_move(was, later_by) and not may_move(each, later_by)
+          earlier.is_unsaved_move(was, each.starts, later_by) and not may_move(each, later_by)
         }
       }
     }
@@ -376,6 +413,7 @@ pub fn App.reload(edit self) {
   claim if found_a_change(old @file_versions) {
     @has_only_moves_of(old self)
       and @has_all_possible_moves_of(old self)
+      and @has_no_doubled_move_of(old self)
       and @reports_lost_moves_of(old self, @dropped[(old @dropped).size..])
       and @plan.has_a_step_for_each_moved_job()
       and @cursor == old @cursor
@@ -404,13 +442,14 @@ fn App.repeat_moves_of(edit self, earlier: App) -> List<DroppedMove> {
   proved require @plan.is_unmoved()
   claim @has_only_moves_of(earlier)
   claim @has_all_possible_moves_of(earlier)
+  claim @has_no_doubled_move_of(earlier)
   claim @reports_lost_moves_of(earlier, result)
   claim @plan.has_a_step_for_each_moved_job()
 
   old_indexes = identity.counterparts(@schedule.entries, earlier.schedule.entries)
   amounts: List<Minute> = List.filled_by(old_indexes.size, now => {
     was = old_indexes[now] else return 0
-    earlier.unsaved_move(was, @schedule.entries[now].timing)
+    earlier.unsaved_move(was, @schedule.entries[now].timing.first, @plan.jobs[now].starts)
   })
 
   @plan.move_each(amounts)
@@ -428,16 +467,32 @@ fn App.repeat_moves_of(edit self, earlier: App) -> List<DroppedMove> {
   dropped
 }
 
-// How much later the job is than when the file was last read or saved. A save that failed counts if
-// the job's line is `found` to have the times that it wrote, or its move would be made twice.
-fn App.unsaved_move(self, index: Size, found: Timing) -> Minute {
-  claim @is_unsaved_move(index, result)
+// How much of the job's move is left to make, if its new line has this first start and these runs.
+// The line may have all of the move, or the part that a failed save wrote. Any other has none of
+// it.
+fn App.unsaved_move(self, index: Size, first: TimeOfDay, starts: [Minute]) -> Minute {
+  claim @is_unsaved_move(index, starts, result)
+  claim not @is_doubled_move(index, first, starts, result)
 
-  timing = @schedule.entries[index].timing
-  shifts = @file_versions.map(version => version.shifts[index])
-  saved = shifts[1..].last_where(shift => timing.words_after(shift) == found.words_after(0))
+  moved = @plan.jobs[index]
+  shifts = @file_versions.map(version => version.shifts[index]) + [moved.shift]
+
+  // Most jobs haven't moved, and comparing runs is slow.
+  if shifts.all(shift => shift == moved.shift) { return 0 }
+
+  // `daily 00:00/1h` has the same runs an hour later, so the first start settles a tie.
+  matching = shifts.filter(shift => moved.would_start_at(starts, shift))
+  old_first = @schedule.entries[index].timing.first
+  in_line = matching.last_where(shift => (old_first + shift) % minutes_per_day == first)
+    else matching.first()
     else shifts[0]
-  wrap(@plan.jobs[index].shift - saved)
+  prove matching.is_empty() or matching.has(in_line)
+  prove shifts.has(in_line)
+  prove shifts.has(moved.shift)
+    and every version in @file_versions { shifts.has(version.shifts[index]) }
+  prove in_line == moved.shift or any version in @file_versions { version.shifts[index] == in_line }
+  prove wrap(moved.shift - wrap(moved.shift - in_line)) == in_line
+  wrap(moved.shift - in_line)
 }
 
 // The job's days and start as a save would write them, if it were `later_by` later than it is now.

@@ -48,6 +48,31 @@ pub fn Job.moved(self, later_by: Minute) -> Job {
   Job { ..self, shift: wrap(@shift + later_by) }
 }
 
+// Whether `moved` has just the minutes that `starts` has, each `shift` later.
+pub spec fn are_starts_later(starts: [Minute], moved: [Minute], shift: Minute) -> Bool {
+  opaque
+  every minute in 0..minutes_per_week { moved.has(wrap(minute + shift)) == starts.has(minute) }
+}
+
+// Whether the job's runs would start at just these minutes, if this were its shift.
+pub fn Job.would_start_at(self, starts: [Minute], shift: Minute) -> Bool {
+  claim result == are_starts_later(@starts, starts, shift)
+
+  ours = marked(@starts)
+  theirs = marked(starts)
+  every minute in 0..minutes_per_week { theirs[wrap(minute + shift)] == ours[minute] }
+}
+
+// For each minute of the week, whether it's one of these.
+fn marked(minutes: [Minute]) -> List<Bool> {
+  claim result.size == minutes_per_week
+  claim every minute in 0..minutes_per_week { result[minute] == minutes.has(minute) }
+
+  var marks = List.filled(minutes_per_week, false)
+  for minute in minutes { marks[minute] = true }
+  marks
+}
+
 // Whether any run is going at some moment of this hour.
 pub fn Job.runs_in(self, hour: Hour) -> Bool {
   claim result == any minute in hour * 60..(hour + 1) * 60 { running(self, minute) > 0 }

@@ -33,7 +33,7 @@ type Interval = Int where 1 <= it <= minutes_per_day
 // which may be after midnight. With no `last`, that goes on for 24 hours.
 pub type Timing {
   is_on_day: [Bool; 7],
-  first: TimeOfDay,
+  pub readonly first: TimeOfDay,
   last: TimeOfDay?,
   interval: Interval,
   // The two words as they were written, so that a move can keep their style.

@@ -130,6 +130,20 @@ test "a move is made again from any other days or start" {
   expect Fs.files["jobs"] == "{moved} 1h alpha\n"
 }
 
+test "a line has the move if it has its runs, unless the old line had them too" {
+  (key, edited, saved) = each(
+    (",", "00:55/60m", "00:55/60m"),
+    (">", "1:00/1h", "1:00/1h"),
+    (">", "00:00/1h", "01:00/1h"),
+    (">", "05:00/1h", "06:00/1h"),
+  )
+  var program = opened("daily 00:00/1h 5m poll\n", "j{key}")
+  write_file("daily {edited} 10m poll\n")
+  program.expect_after("r", ["1 move kept, 0 dropped."])
+  program.expect_after("s", [], hidden: ["unsaved"])
+  expect Fs.files["jobs"] == "daily {saved} 10m poll\n"
+}
+
 test "the job that's named is the first dropped in the old file, whatever the reason" {
   var program = opened("mon 02:00 1h one\nmon 02:00 1h two\nmon 02:00 1h three\n", "k.k.k.")
   write_file("mon 02:00 1h three @fixed\nmon 02:00 1h one @fixed\n")
