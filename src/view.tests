@@ -363,6 +363,25 @@ test "a duration with a space in it is reported, left out and saved as it was" {
   expect Fs.files["jobs"] == "mon 02:00 1h 30m backup\nmon 04:10 10m report\n"
 }
 
+test "a repeat that ends when it starts is reported, left out and saved as it was" {
+  contents = """
+    daily 00:00-00:00/1h 10m poll
+    mon 2:00-02:00/30m 5m ping
+    daily 00:00/1h 10m sync @00:00-00:00
+    mon 02:00-02:01/1h 5m once
+    """
+  screen = screen_after("", contents)
+  expect screen.lines()[0].contains(" 2 jobs ") and screen.contains("Peak 2 at Mon 02:00")
+  expect screen.lines()[2..9].join("").count("1") == 167
+
+  listed = screen_after("e", contents)
+  expect listed.contains("1: daily 00:00-00:00/1h") and listed.contains("2: mon 2:00-02:00/30m")
+  expect listed.count("a repeat can't end when it starts; 00:00/1h runs all day") == 2
+
+  expect screen_after("k.s", contents).contains("Saved")
+  expect Fs.files["jobs"] == contents.replace("02:00-02:01", "02:05-02:06")
+}
+
 test "a duration in one word is read whole" {
   screen = screen_after("", "mon 02:00 1h30m backup\nmon 03:10 10m report\n")
   expect screen.lines()[0].contains(" 2 jobs ") and screen.contains("Peak 2 at Mon 03:10")
