@@ -114,6 +114,9 @@ pub spec fn repeat_of(word: [u8]) -> Repeat? {
   }
 
   span = if last_text is some(text) { ((try time_of(text)) - first).floor_mod(1440) } else { 1439 }
+
+  // A repeat that ends when it starts could mean one run or a whole day of them.
+  if span == 0 { return none }
   Repeat { first, span, interval: try interval_of(try interval_text) }
 }
 
