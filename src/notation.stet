@@ -19,6 +19,7 @@ pub table Problem | message: Str {
   bad_days        | "expected days such as daily, mon-fri or sat,sun"
   bad_start       | "expected a start such as 02:00, 00:10/6h or 09:00-17:00/30m"
   bad_interval    | "expected whole minutes after the slash, from 1m to 24h"
+  unclear_repeat  | "a repeat can't end when it starts; 00:00/1h runs all day"
   bad_duration    | "expected a duration such as 90s, 45m or 1h30m, up to 7d"
   split_duration  | "a duration is written as one word, like 1h30m"
   bad_line_ending | "lines must end in LF or CR LF, and not in CR alone"
@@ -71,6 +72,8 @@ pub fn Timing.parse(days: [u8], start: [u8]) -> Timing {
   if interval_text is some(text) {
     interval = parse_interval(text) else fail Problem.bad_interval
   }
+
+  if last == first { fail Problem.unclear_repeat }
 
   Timing {
     is_on_day,

@@ -24,8 +24,13 @@ test "an interval repeats for 24 hours" {
 test "a window includes its end, and may cross midnight" {
   expect starts_of("mon", "09:00-10:00/30m") == [540, 570, 600]
   expect starts_of("mon", "09:00-09:59/30m") == [540, 570]
-  expect starts_of("mon", "09:00-09:00/30m") == [540]
+  expect starts_of("mon", "09:00-09:01/30m") == [540]
   expect starts_of("sun", "23:00-01:00/1h") == [10020, 0, 60]
+}
+
+test "a repeat that ends when it starts is refused, however that's spelled" {
+  start = each("09:00-09:00/30m", "9:00-09:00/1m", "00:00-0:00/24h", "23:59-23:59/1h")
+  expect starts_of("mon", start) fails :unclear_repeat
 }
 
 test "wrong days are refused" {
@@ -103,6 +108,10 @@ test "moved words give the same runs, all moved by the same amount" (
   if repeat is some((interval, until)) {
     if until is some(last) { start.add("-{week.clock_text(last)}") }
     start.add("/{interval}m")
+    if until == first {
+      expect starts_of("daily", start) fails :unclear_repeat
+      return
+    }
   }
 
   timing = Timing.parse(if names.is_empty() { "daily" } else { names.join(",") }, start)
