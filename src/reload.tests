@@ -174,6 +174,22 @@ test "an enormous dropped name pushes no notice off the screen" {
   ])
 }
 
+test "unreadable lines stay counted beside all the rest, until they're mended" {
+  contents = "mon 12:00 1h a @tue\nmon 12:00 1h 30m b\nmon 12:00 1h "
+  var program = opened(contents + "c", "")
+  program.expect_after("k.", ["1 unreadable line"])
+  write_file(contents + "d")
+  counts: [Str; 2] = ["1 unreadable line", "1 dropped move"]
+  program.expect_after("rwb", counts)
+  program.expect_after("", [
+    "1 job is outside", "Peak 2", "│• a [outside]", "Better: tue 00:00", "q quit",
+  ])
+  program.expect_after("\rs", counts, hidden: ["outside", "unsaved"])
+  Fs.files["jobs"] = Fs.files["jobs"].replace("1h 30m", "1h30m")
+  program.expect_after("s", counts)
+  program.expect_after("r", ["1 dropped move"], hidden: ["unreadable", "outside"])
+}
+
 test "an offer can't be accepted after r" {
   contents = "mon 02:00 1h a\nmon 02:00 1h b\n"
   var program = opened(contents, "j")
