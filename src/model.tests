@@ -190,6 +190,9 @@ pub fn Week.unsaved_count(self) -> Int {
   List.filled_by(@jobs.size, at => @shifts[at] != @saved_shifts[at]).count(differs => differs)
 }
 
+// Each file ends with this many.
+pub const unreadable_lines = 3
+
 pub fn Week.file(self) -> Text {
   var text = "# Mon 00:00\n"
   for index, job in @jobs {

@@ -3,6 +3,7 @@ import io
 import system { FakeDisk }
 import extra/term_ui as ui
 import ./app { App }
+import ./model { Key }
 import ./view
 
 with Fs, Disk, FileInfo, FileControl = FakeDisk.new()
@@ -188,6 +189,32 @@ test "unreadable lines stay counted beside all the rest, until they're mended" {
   Fs.files["jobs"] = Fs.files["jobs"].replace("1h 30m", "1h30m")
   program.expect_after("s", counts)
   program.expect_after("r", ["1 dropped move"], hidden: ["unreadable", "outside"])
+}
+
+type LineCount = Int where 2 <= it <= 1200
+type WordCount = Int where 1 <= it <= 300
+type Keys = List<Key> where it.size <= 3
+
+test "both counts are shown after any keys, however full the screen is, and hide nothing" (
+  unreadable: LineCount,
+  name_words: WordCount,
+  windows: WordCount,
+  keys: Keys,
+) {
+  set_time_limit(120s)
+  job = "mon 02:00 1h {"long ".repeat(name_words)}{"@tue ".repeat(windows)}\n"
+  typed = "rw{keys.map(key => key.typed).join("")}{each("", "b", ".u")}"
+
+  var plain = opened("mon 02:00 1h gone\n", "")
+  write_file(job)
+  expected = plain.press(typed)
+
+  var program = opened("mon 02:00 1h gone\n", "j.")
+  write_file(job + "junk\n".repeat(unreadable))
+  screen = program.press(typed)
+  counts = " {unreadable.with_commas()} unreadable lines, 1 dropped move"
+  expect screen.contains(counts)
+  expect screen.replace(counts, "{"─".repeat(counts.size)}╯") == expected
 }
 
 test "an offer can't be accepted after r" {

@@ -214,6 +214,7 @@ fn check_screen(frame: Frame, layout: Layout, week: Week) {
   notice = screen.lines().first_where(line => line.contains("Press w"))
   expect (notice?.cut(' ').0.to_int() else 0) == week.outside().size
   expect count_before(screen, "dropped move") == week.dropped_count
+  expect count_before(screen, "unreadable line") == model.unreadable_lines
 
   index = week.picked else return
   job = week.jobs[index]
