@@ -32,6 +32,7 @@
 14. After `r` reads a changed file, every job without a kept move has the times that the file gives it.
 15. `r` never writes the file.
 16. `r` never moves a job whose new line already has the days and start that I moved it to.
+17. While a line is left out of the grid, the screen says so, unless a dialog covers it.
 
 ## Other rules
 - A job that overlaps itself counts once for each run, so one that starts every 5 minutes and takes 12

@@ -100,6 +100,11 @@ fn header(app: App, is_wide: Bool) {
 // These aren't part of the reply, which the next key can replace before it's drawn.
 fn loss_counts(app: App) -> List<Text> {
   var counts = List<Text>()
+  unreadable = app.schedule.unreadable.size
+  if unreadable > 0 {
+    counts.push(unreadable.with_noun("unreadable line", "unreadable lines"))
+  }
+
   dropped = app.dropped.size
   if dropped > 0 {
     counts.push(dropped.with_noun("dropped move", "dropped moves"))
