@@ -134,6 +134,33 @@ fn hold_down_b() {
   ])
 }
 
+// How long it takes to open the file, go to an hour, and hold down ], the arrows and u there.
+fn time_to_hold_keys(contents: Str, to_hour: Str) -> Duration {
+  began = Clock.monotonic()
+  _ = play(contents, [
+    ("\t{to_hour}", "• job0 "),
+    ("]".repeat(60), "(1h later)"),
+    ("{"\x1b[C\x1b[D".repeat(10)}{"u".repeat(61)}", "nothing to undo"),
+  ])
+  Clock.monotonic() - began
+}
+
+// The last of these jobs have no run in the late hour, and many before it.
+fn hold_down_keys_late_in_the_week() {
+  for (count, times) in [
+    (1000, "daily 00:00/1m 10s"),
+    (10_000, "daily 00:00/5m 30s"),
+    (1000, "mon-sat 00:00/1m 10s"),
+  ] {
+    contents = List.filled_by(count, number => "{times} job{number}\n").join("")
+    early = time_to_hold_keys(contents, "")
+    late = time_to_hold_keys(contents, "\x1b[D")
+    if late > early * 2 + 2s {
+      panic("with {times}, keys took {early} at Mon 00:00 and {late} at Sun 23:00")
+    }
+  }
+}
+
 // The pipe's writer has gone by the time of the save.
 fn try_to_save_to_a_named_pipe() {
   io.save("source", "daily 02:00 30m backup\n")
@@ -156,5 +183,6 @@ fn main() {
   read_a_large_schedule_again()
   keep_large_unreadable_lines()
   hold_down_b()
+  hold_down_keys_late_in_the_week()
   try_to_save_to_a_named_pipe()
 }
