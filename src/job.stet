@@ -1,4 +1,5 @@
 // A recurring job, and the minutes at which it's running.
+import cost
 import ./limit { Limit, allowed_starts }
 import ./week { Hour, Minute, minutes_per_hour, minutes_per_week, wrap }
 
@@ -76,6 +77,10 @@ fn marked(minutes: [Minute]) -> List<Bool> {
 // Whether any run is going at some moment of this hour.
 pub fn Job.runs_in(self, hour: Hour) -> Bool {
   claim result == any minute in hour * 60..(hour + 1) * 60 { running(self, minute) > 0 }
+
+  // Every frame asks this of every job, so it has to be quick at any hour, however many runs there
+  // are.
+  claim cost.steps() <= 200
 
   found =
     @starts.first_where(start => touches(wrap(start + @shift), @length, hour)) else return false
