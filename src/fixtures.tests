@@ -3,8 +3,8 @@ import ./job { Job, RunLength }
 import ./limit { Window, WindowLength }
 import ./week { Minute, TimeOfDay }
 
-pub fn job_at(take starts: List<Minute>, length: RunLength, shift: Minute = 0) -> Job {
-  Job { starts: Frozen.of(starts), length, shift }
+pub fn job_at(starts: [Minute], length: RunLength, shift: Minute = 0) -> Job {
+  Job { starts: Frozen.of(starts.sorted()), length, shift }
 }
 
 // A slow and obvious count of the runs at each minute, which calls none of the program's code.

@@ -5,9 +5,12 @@ import ./week { Hour, Minute, minutes_per_hour, minutes_per_week, wrap }
 
 pub type RunLength = Int where 1 <= it <= minutes_per_week
 
+// They're in order, so that an hour's runs can be found without going through the rest.
+pub type Starts = List<Minute> where it.is_sorted()
+
 pub data Job {
   // When each run starts, before the job is moved. It's shared, as the UI copies jobs at each key.
-  starts: Frozen<List<Minute>>,
+  starts: Frozen<Starts>,
   length: RunLength,
   // How much later than `starts` every run has been moved.
   shift: Minute = 0,
@@ -24,6 +27,16 @@ pub spec fn covers(start: Minute, length: Int, minute: Minute) -> Bool {
 // How many of these runs are going at `minute`.
 pub spec fn going(starts: [Minute], length: Int, minute: Minute) -> Int {
   starts.count(start => covers(start, length, minute))
+}
+
+// A timing's last runs can wrap round to Monday, so its starts may be out of order.
+pub fn in_order(starts: [Minute]) -> Starts {
+  claim every length: RunLength, minute: Minute {
+    going(result, length, minute) == going(starts, length, minute)
+  }
+
+  // allow(slow-guard): it's one more pass after the sort, each time that the file is read.
+  starts.sorted()
 }
 
 // How many runs of the job are going at `minute`. The claims of the other modules rest on this.
@@ -82,8 +95,18 @@ pub fn Job.runs_in(self, hour: Hour) -> Bool {
   // are.
   claim cost.steps() <= 200
 
-  found =
-    @starts.first_where(start => touches(wrap(start + @shift), @length, hour)) else return false
+  if @starts.is_empty() { return false }
+
+  // The runs are equally long, so only the last to start before the hour ends matters. It may be
+  // the last of the week before.
+  last_minute = wrap((hour + 1) * minutes_per_hour - 1 - @shift)
+  started = @starts.partition_point(start => start <= last_minute)
+  found = @starts[if started > 0 { started - 1 } else { @starts.size - 1 }]
+  prove every other in @starts { wrap(last_minute - found) <= wrap(last_minute - other) }
+  if not touches(wrap(found + @shift), @length, hour) {
+    prove every other in @starts { not touches(wrap(other + @shift), @length, hour) }
+    return false
+  }
 
   // That run is going either as the hour begins, or when it starts.
   spec start = wrap(found + @shift)

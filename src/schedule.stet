@@ -116,7 +116,7 @@ pub fn Schedule.jobs(self) -> List<Job> {
   claim @has_jobs(result) and every each in result { each.shift == 0 }
 
   @entries.map(entry => Job {
-    starts: Frozen.of(entry.timing.starts()),
+    starts: Frozen.of(job.in_order(entry.timing.starts())),
     length: entry.length,
     limit: entry.limit,
   })
