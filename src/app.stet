@@ -399,6 +399,9 @@ pub fn App.reload(edit self) {
   claim never uses files except [files.read]
   claim storage.read_again called
   claim before storage.read_again(path) { path == old @path }
+  claim before App.new(path, contents) {
+    last storage.read_again(from) returned found and from == path and found == contents
+  }
 
   // If the file can't be read or hasn't changed, only the reply changes.
   claim found_a_change(old @file_versions) or identical(self, App { ..old self, reply: @reply })

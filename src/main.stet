@@ -8,6 +8,7 @@ import system
 import terminal
 import extra/term_ui as ui
 import ./app { App }
+import ./layout
 import ./schedule { Entry }
 import ./storage
 import ./view
@@ -17,6 +18,15 @@ import ./week { Minute }
 claim before App.new(path, contents) {
   (any io.read(from, _) returned found { from == path and found == contents })
     or any storage.read_again(from) returned found { from == path and found == contents }
+}
+
+// The screen opens on the last read of the file. App.reload claims as much of each later week.
+claim before run_on_screen(app) {
+  storage.read_again never called
+    and last io.read(from, _) returned found
+    and from == app.path
+    and app.schedule.lines == layout.lines_of(found)
+    and layout.describes(found, app.plan.jobs)
 }
 
 // Nothing but App.save writes a file, and it does so only through storage.save.
