@@ -20,8 +20,9 @@
    file has its time.
 7. A save never leaves half a file, or overwrites a change that someone else made to the file after I
    last read it and before the save began.
-8. No part of a duration is taken for a job's name, and no job is lost behind a CR. Such a line is
-   reported and left out of the grid.
+8. No job's name begins with a word that has the form of a duration, and no job is lost behind a CR. Such
+   a line is reported and left out of the grid. `30min` doesn't have that form, so `1h 30min backup` is a
+   job named `30min backup`.
 9. No two counts in the grid can be taken for one number, since their digits never touch. That takes
    52 columns or more, as on a narrower screen each cell is a single character.
 10. No nudge, accepted offer or move that `r` makes again moves a fixed job, or takes a job that fits its
@@ -78,7 +79,7 @@
 - For `r`, two lines have the same days and start if their runs start at the same minutes of the week, as with
   `daily 23:55/1h` and `mon-sun 0:55/60m`. If my move changed no run, as from `daily 00:00/1h` to `01:00/1h`,
   the first start has to match too.
- name is shown up to twice the screen's width.
+- In `r`'s message, the first dropped job's name is shown up to twice the screen's width.
 - The moves that one `r` drops are listed in the old file's order, each with the duration and limit that its
   job had there. A move stays counted and listed even if I make it again.
 - `r` refuses a pipe or a device, and doesn't wait for it.

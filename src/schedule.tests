@@ -51,7 +51,21 @@ test "a name can't begin with a duration, whatever its size" {
 }
 
 test "a name may begin with anything else" {
-  word = each("7z", "3d-render", "30", "m", "ms", "5ms", "5M", "1h30", "1.5h", "-5m", "5m#1", "５m")
+  word = each(
+    "7z",
+    "3d-render",
+    "30",
+    "30min",
+    "m",
+    "ms",
+    "5ms",
+    "5M",
+    "1h30",
+    "1.5h",
+    "-5m",
+    "5m#1",
+    "５m",
+  )
   expect names("mon 02:00 1h {word} 30m") == ["{word} 30m"]
 }
 
