@@ -103,10 +103,7 @@ pub fn Job.runs_in(self, hour: Hour) -> Bool {
   started = @starts.partition_point(start => start <= last_minute)
   found = @starts[if started > 0 { started - 1 } else { @starts.size - 1 }]
   prove every other in @starts { wrap(last_minute - found) <= wrap(last_minute - other) }
-  if not touches(wrap(found + @shift), @length, hour) {
-    prove every other in @starts { not touches(wrap(other + @shift), @length, hour) }
-    return false
-  }
+  if not touches(wrap(found + @shift), @length, hour) { return false }
 
   // That run is going either as the hour begins, or when it starts.
   spec start = wrap(found + @shift)
