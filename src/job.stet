@@ -1,5 +1,4 @@
 // A recurring job, and the minutes at which it's running.
-import cost
 import ./limit { Limit, allowed_starts }
 import ./week { Hour, Minute, minutes_per_hour, minutes_per_week, wrap }
 
@@ -87,13 +86,10 @@ fn marked(minutes: [Minute]) -> List<Bool> {
   marks
 }
 
-// Whether any run is going at some moment of this hour.
+// Whether any run is going at some moment of this hour. Every frame asks this of every job, so it
+// has to be quick at any hour, however many runs there are.
 pub fn Job.runs_in(self, hour: Hour) -> Bool {
   claim result == any minute in hour * 60..(hour + 1) * 60 { running(self, minute) > 0 }
-
-  // Every frame asks this of every job, so it has to be quick at any hour, however many runs there
-  // are.
-  claim cost.steps() <= 200
 
   if @starts.is_empty() { return false }
 

@@ -145,7 +145,7 @@ fn time_to_hold_keys(contents: Str, to_hour: Str) -> Duration {
   Clock.monotonic() - began
 }
 
-// The last of these jobs have no run in the late hour, and many before it.
+// The last of these jobs have no run in the week's last hour, and many before it.
 fn hold_down_keys_late_in_the_week() {
   for (count, times) in [
     (1000, "daily 00:00/1m 10s"),
@@ -154,9 +154,11 @@ fn hold_down_keys_late_in_the_week() {
   ] {
     contents = List.filled_by(count, number => "{times} job{number}\n").join("")
     early = time_to_hold_keys(contents, "")
-    late = time_to_hold_keys(contents, "\x1b[D")
-    if late > early * 2 + 2s {
-      panic("with {times}, keys took {early} at Mon 00:00 and {late} at Sun 23:00")
+    for (hour, keys) in [("Thu 00:00", "\x1b[B\x1b[B\x1b[B"), ("Sun 23:00", "\x1b[D")] {
+      late = time_to_hold_keys(contents, keys)
+      if late > early * 2 + 2s {
+        panic("with {times}, keys took {early} at Mon 00:00 and {late} at {hour}")
+      }
     }
   }
 }
