@@ -1,36 +1,10 @@
 // Edits the file while the view is open, and presses r.
 import io
 import system { FakeDisk }
-import extra/term_ui as ui
-import ./app { App }
+import ./harness { opened, write_file }
 import ./model { Key }
-import ./view
 
 with Fs, Disk, FileInfo, FileControl = FakeDisk.new()
-
-type Program { app: App, session: ui.Session }
-
-fn write_file(contents: Str) { Fs.files["jobs"] = copy contents.bytes }
-
-// Opens a file with these contents, and types these keys.
-fn opened(contents: Str, keys: Str) -> Program {
-  write_file(contents)
-  var program = Program { app: App.new("jobs", contents), session: ui.Session.new((80, 24)) }
-  _ = program.press(keys)
-  program
-}
-
-// Returns the text that's then on the screen.
-fn Program.press(edit self, keys: Str) -> Text {
-  @session.send_keys(keys)
-  @session.render((edit provider) => with ui.View = edit provider { view.show(edit @app) }).text()
-}
-
-fn Program.expect_after(edit self, keys: Str, shown: [Str], hidden: [Str] = []) {
-  screen = @press(keys)
-  for text in shown { expect screen.contains(text) }
-  for text in hidden { expect not screen.contains(text) }
-}
 
 test "a line is mended in an editor, and my move is kept and can be saved" {
   var program = opened("daily 02:00 50m backup\ndaily 02:00 1h 30m index\n", "j>")
@@ -177,7 +151,7 @@ test "an enormous dropped name pushes no notice off the screen" {
 
 test "unreadable lines stay counted beside all the rest, until they're mended" {
   contents = "mon 12:00 1h a @tue\nmon 12:00 1h 30m b\nmon 12:00 1h "
-  var program = opened(contents + "c", "")
+  var program = opened(contents + "c")
   program.expect_after("k.", ["1 unreadable line"])
   write_file(contents + "d")
   counts: [Str; 2] = ["1 unreadable line", "1 dropped move"]
@@ -205,13 +179,13 @@ test "both counts are shown after any keys, however full the screen is, and hide
   job = "mon 02:00 1h {"long ".repeat(name_words)}{"@tue ".repeat(windows)}\n"
   typed = "rw{keys.map(key => key.typed).join("")}{each("", "b", ".u")}"
 
-  var plain = opened("mon 02:00 1h gone\n", "")
+  var plain = opened("mon 02:00 1h gone\n")
   write_file(job)
-  expected = plain.press(typed)
+  expected = plain.screen_after(typed)
 
   var program = opened("mon 02:00 1h gone\n", "j.")
   write_file(job + "junk\n".repeat(unreadable))
-  screen = program.press(typed)
+  screen = program.screen_after(typed)
   counts = " {unreadable.with_commas()} unreadable lines, 1 dropped move"
   expect screen.contains(counts)
   expect screen.replace(counts, "{"─".repeat(counts.size)}╯") == expected
@@ -226,7 +200,7 @@ test "an offer can't be accepted after r" {
 }
 
 test "with nothing to save, s points to r too" {
-  var program = opened("mon 02:00 1h a\n", "")
+  var program = opened("mon 02:00 1h a\n")
   write_file("mon 03:00 1h a\n")
   program.expect_after("s", ["Something else has changed the file. Press r to read it again."])
   program.expect_after("r", ["0 moves kept, 0 dropped.", "Peak 1 at Mon 03:00"])
@@ -234,6 +208,6 @@ test "with nothing to save, s points to r too" {
 }
 
 test "the help explains r, and fits from its first line to its last" {
-  var program = opened("mon 02:00 1h a\n", "")
+  var program = opened("mon 02:00 1h a\n")
   program.expect_after("?", ["Look at another hour", "r            Read the file again", "close"])
 }

@@ -1,10 +1,8 @@
 // Types keys into the view and into a plain model, and compares the screen and the file after each.
 import system { FakeDisk }
-import extra/term_ui as ui
 import extra/tui { Color, Frame, Style }
-import ./app { App }
+import ./harness { Program, screen_after, write_file }
 import ./model { Job, Key, Week, Window }
-import ./view
 
 with Fs, Disk, FileInfo, FileControl = FakeDisk.new()
 
@@ -13,6 +11,8 @@ table Layout | columns: Int | rows: Int | margin: Int | rows_per_day: Int | larg
   large      | 140          | 42        | 8           | 3                 | 9999
   narrow     | 52           | 24        | 4           | 1                 | 9
 }
+
+fn Layout.size(self) -> (Int, Int) { (@columns, @rows) }
 
 data Cell { number: Text, background: Color, color: Color, is_cursor: Bool, is_marked: Bool }
 
@@ -184,20 +184,6 @@ fn drawn_offer(screen: Str) -> Int? {
   if direction == "later" { minutes } else { -minutes }
 }
 
-type Program { app: App, session: ui.Session }
-
-fn Program.open(layout: Layout) -> Program {
-  Program {
-    app: App.new("jobs", Fs.files["jobs"]),
-    session: ui.Session.new((layout.columns, layout.rows)),
-  }
-}
-
-fn Program.frame_after(edit self, keys: Str) -> Frame {
-  @session.send_keys(keys)
-  @session.render((edit provider) => with ui.View = edit provider { view.show(edit @app) })
-}
-
 // The number that's shown before these words, or 0 if they aren't there.
 fn count_before(screen: Str, words: Str) -> Int? {
   (before, some(_)) = screen.cut_text(words) else return 0
@@ -230,26 +216,26 @@ fn check_screen(frame: Frame, layout: Layout, week: Week) {
 // Returns the model as it ends up.
 fn play(jobs: [Job], keys: [Key], layout: Layout) -> Week {
   var week = Week.new(jobs)
-  Fs.files["jobs"] = week.file().into_bytes()
-  var program = Program.open(layout)
-  program.play(edit week, keys, layout)
+  write_file(week.file())
+  var program = Program.open(layout.size())
+  play_on(edit program, edit week, keys, layout)
   week
 }
 
-fn Program.play(edit self, edit week: Week, keys: [Key], layout: Layout) {
-  var frame = @frame_after("")
+fn play_on(edit program: Program, edit week: Week, keys: [Key], layout: Layout) {
+  var frame = program.frame_after("")
   check_screen(frame, layout, week)
 
   for key in keys {
     week.press(key, drawn_offer(frame.text()))
-    frame = @frame_after(key.typed)
+    frame = program.frame_after(key.typed)
     check_screen(frame, layout, week)
     expect key is :suggest or drawn_offer(frame.text()) is none
     expect Fs.files["jobs"] == week.file()
 
     // Only the numbers are compared, since the colors follow the peak that a file opens with.
     if key is :save {
-      var reopened = Program.open(layout)
+      var reopened = Program.open(layout.size())
       expect drawn_cells(reopened.frame_after(""), layout).map(cell => cell.number)
         == drawn_cells(frame, layout).map(cell => cell.number)
     }
@@ -300,21 +286,26 @@ test "after any edit and r, the screen, undo and the next save are the model's" 
   var before = named_week(
     jobs.map(((name, job)) => (name, Job { ..job, first_day: 0, after_midnight: 10, repeats: 0 }))
   )
-  Fs.files["jobs"] = before.file().into_bytes()
-  var program = Program.open(:large)
-  program.play(edit before, jobs.flat_map(_ => [Key.pick_next, :five_later]) + keys, :large)
+  write_file(before.file())
+  var program = Program.open(Layout.large.size())
+  play_on(
+    edit program,
+    edit before,
+    jobs.flat_map(_ => [Key.pick_next, :five_later]) + keys,
+    :large,
+  )
 
   var week = named_week(edited_jobs)
-  if week.file() == before.file() { return program.play(edit before, [:reload], :large) }
+  if week.file() == before.file() { return play_on(edit program, edit before, [:reload], :large) }
 
-  Fs.files["jobs"] = week.file().into_bytes()
+  write_file(week.file())
   dropped = week.take_over_from(before)
-  screen = program.frame_after("r").text()
+  screen = program.screen_after("r")
   kept = before.unsaved_count() - dropped.size
   expect screen.contains(": {kept.with_noun("move", "moves")} kept, {dropped.size} dropped.")
   expect screen.cut_text("First dropped: ").1?.words().first() == dropped.first()
   expect screen.contains("leaves out 3 lines") and Fs.files["jobs"] == week.file()
-  program.play(edit week, [Key.save] + List.filled(week.past.size + 1, Key.undo), :large)
+  play_on(edit program, edit week, [Key.save] + List.filled(week.past.size + 1, Key.undo), :large)
 }
 
 test "every key, on a week that has every shade and jobs that cross its end" {
@@ -384,8 +375,7 @@ test "a row reads as its 24 counts, with + for just those that leave no gap" (
   var contents = if base == 0 { "" } else { "daily 00:00/1m {base}m base\n" }
   for hour in busier_hours { contents.add("mon {hour}:00 5m extra\n") }
 
-  var program = Program { app: App.new("jobs", contents), session: ui.Session.new((columns, 24)) }
-  screen = program.frame_after(if is_picked { "j" } else { "" }).text()
+  screen = screen_after(if is_picked { "j" } else { "" }, contents, (columns, 24))
   room = columns - if columns >= 80 { 8 } else { 4 }
   expected = List.filled_by(24, hour => {
     count = base + busier_hours.count(each => each == hour)

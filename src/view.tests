@@ -1,31 +1,8 @@
-// A Session runs the view with no terminal.
 import system { FakeDisk }
 import extra/tui { Frame }
+import ./harness { Program, down, frame_after, left, night, opened, right, screen_after, up }
 
 with Fs, Disk, FileInfo, FileControl = FakeDisk.new()
-
-const up = "\x1b[A"
-const down = "\x1b[B"
-const right = "\x1b[C"
-const left = "\x1b[D"
-
-const night = """
-  # Three jobs meet on Tuesday.
-  daily    02:00  30m  backup
-  mon-fri  02:20  20m  export
-  tue      02:25  10m  vacuum
-  tue      02:50  20m  report
-  """
-
-fn frame_after(keys: Str, contents: Str = night, size: (Int, Int) = (80, 24)) -> Frame {
-  Fs.files["jobs"] = copy contents.bytes
-  var app = App.new("jobs", contents), session = ui.Session.new(size)
-  session.send_keys(keys)
-  session.render((edit provider) => with ui.View = edit provider { show(edit app) })
-}
-
-// Returns the text on the screen after these keys are typed.
-fn screen_after(keys: Str, contents: Str = night) -> Text { frame_after(keys, contents).text() }
 
 fn background_of(frame: Frame, text: Str) -> tui.Color? {
   for row in frame.runs() {
@@ -63,7 +40,7 @@ test "neighboring counts don't run together" {
   expect screen.contains("Mon  ·  · [+]11 99  · ")
   expect screen.contains("Mon 02:00–03:00 · 111 jobs, at most 111 at once")
   expect screen_after(down, contents).contains("Mon  ·  ·  + 11 99  · ")
-  expect frame_after("", contents, (120, 24)).text().contains("[111] 11  99 ")
+  expect screen_after("", contents, (120, 24)).contains("[111] 11  99 ")
 }
 
 test "a busier cell is hotter" {
@@ -88,7 +65,7 @@ test "the week stretches to the edge of a large terminal" {
 }
 
 test "a narrow terminal has even cells, and still shows the peak" {
-  screen = frame_after("j.", size: (60, 24)).text()
+  screen = screen_after("j.", size: (60, 24))
   expect screen.contains("Tue · · 3 1{" ·".repeat(20)}")
   expect screen.contains("1 unsaved") and screen.contains("Peak 3 at Tue 02:25")
 }
@@ -96,7 +73,7 @@ test "a narrow terminal has even cells, and still shows the peak" {
 test "any size of terminal can be drawn" {
   columns = each(0, 1, 5, 27, 40, 79)
   rows = each(0, 1, 3, 12, 24)
-  screen = frame_after(right, size: (columns, rows)).text()
+  screen = screen_after(right, size: (columns, rows))
   _ = frame_after(each("jb", "?", "e", "j.q"), night + "\njunk", (columns, rows))
   if columns >= 27 and rows >= 12 { expect screen.contains("Sun") }
 }
@@ -144,8 +121,8 @@ test "jobs whose long names begin alike can be told apart by picking them" {
     daily 02:00 5m /usr/local/bin/backup-database.sh --name users
     """
   size = each((80, 24), (200, 50))
-  expect frame_after("j", backups, size).text().contains("--name orders  daily 02:00")
-  expect frame_after("jj", backups, size).text().contains("--name users  daily 02:00")
+  expect screen_after("j", backups, size).contains("--name orders  daily 02:00")
+  expect screen_after("jj", backups, size).contains("--name users  daily 02:00")
 }
 
 type Columns = Int where 80 <= it <= 200
@@ -165,7 +142,7 @@ test "the picked job's name and times are shown whole, on any screen that's larg
   stem = each("--arg", "dir/", "数据")
   name = List.filled_by(words, word => "{stem}{word}").join(" ")
   times = "{week.day_names[..day_count].join(",")} 09:00-17:00/30m"
-  screen = frame_after("j.b", "{times} 1h30m {name}\nmon 09:00 3h other", (columns, rows)).text()
+  screen = screen_after("j.b", "{times} 1h30m {name}\nmon 09:00 3h other", (columns, rows))
   moved = times.replace(":00", ":05")
   expect without_blanks(screen).contains(without_blanks("• {name} {moved} for 1h30m (5m later)"))
   expect screen.contains("Better: ") and screen.contains("q quit")
@@ -312,13 +289,9 @@ const session_keys: [Str; 14] = [
 
 test "after any keys, the saved file opens with the same load at every minute" (choices: List<u8>) {
   set_time_limit(120s)
-  Fs.files["jobs"] = copy night.bytes
-  var app = App.new("jobs", night), session = ui.Session.new((80, 24))
-  session.send_keys("j<<")
-  for choice in choices { session.send_keys(session_keys[choice % session_keys.size]) }
-  session.send_keys("s")
-  _ = session.render((edit provider) => with ui.View = edit provider { show(edit app) })
-  expect App.new("jobs", Fs.files["jobs"]).plan.load == app.plan.load
+  typed = choices.map(choice => session_keys[choice % session_keys.size]).join("")
+  program = opened(night, "j<<{typed}s")
+  expect Program.open().app.plan.load == program.app.plan.load
 }
 
 test "the grid's keys do nothing while it asks about quitting, and Esc goes back" {
@@ -524,7 +497,7 @@ test "the hour's list marks fixed jobs and outside ones, however long their name
   contents = ["a{tail} @fixed", "b{tail} @sat", "c{tail} @mon", "d{tail}"]
     .map(ending => "mon 02:00 10m {ending}\n")
     .join("")
-  screen = frame_after("", contents, (each(52, 80, 140), 24)).text()
+  screen = screen_after("", contents, (each(52, 80, 140), 24))
   marks = ["│  a", "│  b", "│  c", "│  d"].map(
     start => line_with(screen, start).cut('[').1?.cut(']').0 else ""
   )
