@@ -1,20 +1,30 @@
-import system { FakeDisk }
 import tasks
+import ./harness { disk_with, write_file }
 import ./model { Spelling }
-
-with Fs, Disk, FileInfo, FileControl = FakeDisk.new()
 
 const backup = "daily 02:00 30m backup\n"
 
-// Moves the backup to 02:05, and saves it on a disk that fails once, at each step in turn.
-fn app_after_a_faulty_save() -> App {
-  Fs.files["jobs"] = copy backup.bytes
-  var app = App.new("jobs", backup)
+with Fs, Disk, FileInfo, FileControl = disk_with(backup)
+
+// Opens the file as it is now, and moves its first job this much later.
+fn app_after_a_nudge(minutes: Int) -> App {
+  var app = App.new("jobs", Fs.files["jobs"])
   app.perform(:pick_next)
-  app.perform(:nudge(5))
-  Fs.failing_changes = [each(0..10)]
-  app.save()
+  app.perform(:nudge(minutes))
+  app
+}
+
+// Saves on a disk that fails once, after this many of the save's steps.
+fn App.save_with_a_fault(edit self, step: Int) {
+  Fs.failing_changes = [step]
+  @save()
   Fs.failing_changes = []
+}
+
+// Moves the first job to 02:05, and saves it with a fault at each step in turn.
+fn app_after_a_faulty_save() -> App {
+  var app = app_after_a_nudge(5)
+  app.save_with_a_fault(each(0..10))
   app
 }
 
@@ -37,7 +47,7 @@ test "what a failed save left in the file isn't taken for someone else's edit" {
 
 test "someone else's edit is kept after a failed save too" {
   var app = app_after_a_faulty_save()
-  Fs.files["jobs"] = copy "# theirs".bytes
+  write_file("# theirs")
   app.perform(:nudge(5))
   app.save()
   expect app.unsaved() == [0] and Fs.files["jobs"] == "# theirs"
@@ -46,7 +56,7 @@ test "someone else's edit is kept after a failed save too" {
 test "someone who puts back the file as it was opened has changed it" {
   var app = app_after_a_faulty_save()
   app.save()
-  Fs.files["jobs"] = copy backup.bytes
+  write_file(backup)
   app.perform(:nudge(5))
   app.save()
   expect app.unsaved() == [0] and Fs.files["jobs"] == backup
@@ -58,7 +68,7 @@ test "with no new moves, a save still tells me if my saved ones were overwritten
   app.save()
   expect app.reply == :note("There's nothing to save.")
 
-  Fs.files["jobs"] = copy backup.bytes
+  write_file(backup)
   app.save()
   expect app.reply is :warning(text) and text.contains("Something else has changed the file.")
   expect Fs.files["jobs"] == backup
@@ -86,16 +96,10 @@ test "r doesn't make a move twice, or lose a later one, whether or not a failed 
 }
 
 test "a failed save counts for a line that has what it wrote, however that's spelled" {
-  contents = "mon 02:00 1h a\nmon 02:00 1h b\n"
-  Fs.files["jobs"] = copy contents.bytes
-  var app = App.new("jobs", contents)
-  app.perform(:pick_next)
+  write_file("mon 02:00 1h a\nmon 02:00 1h b\n")
+  var app = app_after_a_faulty_save()
   app.perform(:nudge(5))
-  Fs.failing_changes = [each(0..10)]
-  app.save()
-  Fs.failing_changes = []
-  app.perform(:nudge(5))
-  Fs.files["jobs"] = concat(["Mon ", Fs.files["jobs"]["mon 0".size..]])
+  write_file(concat(["Mon ", Fs.files["jobs"]["mon 0".size..]]))
   app.reload()
   app.save()
   expect Fs.files["jobs"] == "Mon 02:10 1h a\nmon 02:00 1h b\n"
@@ -109,14 +113,11 @@ test "r doesn't take what a failed save left for a change" {
 }
 
 test "after a save that couldn't even look at the file, r makes the whole move from an edited time" {
-  Fs.files["jobs"] = copy backup.bytes
-  var app = App.new("jobs", backup)
-  app.perform(:pick_next)
-  app.perform(:nudge(5))
+  var app = app_after_a_nudge(5)
   Fs.denied = ["jobs"]
   app.save()
   Fs.denied = []
-  Fs.files["jobs"] = backup.replace("02:00", "04:00").into_bytes()
+  write_file(backup.replace("02:00", "04:00"))
   app.reload()
   expect app.reply == :reloaded(1, []) and app.timing_text(0) == "daily 04:05"
 }
@@ -127,7 +128,6 @@ type Action = later | earlier | undo | save | faulty_save(FaultStep)
 test "through any moves and failed saves, what counts as saved is in the file" (
   actions: List<Action>,
 ) {
-  Fs.files["jobs"] = copy backup.bytes
   var app = App.new("jobs", backup)
   app.perform(:pick_next)
   for action in actions {
@@ -140,9 +140,7 @@ test "through any moves and failed saves, what counts as saved is in the file" (
         expect app.unsaved().is_empty()
       }
       :faulty_save(step) => {
-        Fs.failing_changes = [step]
-        app.save()
-        Fs.failing_changes = []
+        app.save_with_a_fault(step)
         expect (app.reply is :warning(_)) == not app.unsaved().is_empty()
       }
     }
@@ -162,20 +160,23 @@ test "if a line has the times that I moved it to, or that a save left, r puts it
   moves: Moves,
   spelling: Spelling,
 ) {
-  Fs.files["jobs"] = "{written.times(0)} 1m a".into_bytes()
+  write_file("{written.times(0)} 1m a")
   var app = App.new("jobs", Fs.files["jobs"]), moved = 0, in_file = 0
   app.perform(:pick_next)
   for (minutes, save) in moves {
     app.perform(:nudge(minutes))
     moved += minutes
-    if save is :faulty(step) { Fs.failing_changes = [step] }
-    if save is not :not_tried { app.save() }
-    Fs.failing_changes = []
+    match save {
+      :not_tried => {}
+      :sound => app.save()
+      :faulty(step) => app.save_with_a_fault(step)
+    }
+
     if Fs.files["jobs"] == "{written.times(moved)} 1m a" { in_file = moved }
   }
 
   (edited_to, limit) = each((moved, written.limit_text()), (in_file, Text()))
-  Fs.files["jobs"] = "{written.respelled_times(edited_to, spelling)} 2m a {limit}".into_bytes()
+  write_file("{written.respelled_times(edited_to, spelling)} 2m a {limit}")
   app.reload()
 
   reread = app.plan.jobs[0]
@@ -188,7 +189,6 @@ test "if a line has the times that I moved it to, or that a save left, r puts it
 }
 
 test "of two operators who save at once, the one who loses keeps an unsaved move" {
-  Fs.files["jobs"] = copy backup.bytes
   are_saved = simulate(only: [], () => tasks.map([5, 10], minutes => {
     var app = App.new("jobs", backup)
     app.perform(:pick_next)
@@ -203,7 +203,7 @@ test "of two operators who save at once, the one who loses keeps an unsaved move
 
 test "two operators who save at once both get their moves in, with r" {
   contents = backup + "daily 02:00 10m logs\n"
-  Fs.files["jobs"] = copy contents.bytes
+  write_file(contents)
   _ = simulate(only: [], () => tasks.map([Command.pick_next, :pick_previous], pick => {
     var app = App.new("jobs", contents)
     app.perform(pick)

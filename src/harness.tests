@@ -5,6 +5,7 @@ import extra/tui { Frame }
 import ./app { App }
 import ./view
 
+// This only tells the helpers which fake `Fs` is. Each test file provides its own disk.
 with Fs, Disk, FileInfo, FileControl = FakeDisk.new()
 
 pub const up = "\x1b[A"

@@ -1,21 +1,16 @@
 // These tests run the real main on a fake terminal. Time is simulated, so waiting takes no time.
 import sockets { FakeSignals }
-import system { FakeDisk, FakeEnv, FakeLog, FakeStdin, FakeStdout }
+import system { FakeEnv, FakeLog, FakeStdin, FakeStdout }
 import tasks
 import unix { FakeTerminal }
 import extra/tui { Color }
+import ./harness { disk_with, write_file }
 import ./model { Key }
 
 const nightly = "# Nightly\ndaily 02:00 30m backup\ndaily 02:00 10m logs\n"
 
-fn disk_with_jobs() -> FakeDisk {
-  var disk = FakeDisk.new()
-  disk.files["jobs"] = copy nightly.bytes
-  disk
-}
-
 with Env = FakeEnv { vars: Map(), arguments: ["jobs"] },
-  Fs, Disk, FileInfo, FileControl = disk_with_jobs(),
+  Fs, Disk, FileInfo, FileControl = disk_with(nightly),
   Log = FakeLog.new(),
   Signals = FakeSignals.new(),
   Stdin = FakeStdin { input: [], stays_open: true },
@@ -60,7 +55,7 @@ test "an edit that was made while the grid was open is kept" {
   Stdin.after(3s, "\x03")
   _ = tasks.all(main, () => {
     _ = tasks.sleep(1s)
-    Fs.files["jobs"] = copy "# theirs".bytes
+    write_file("# theirs")
   })
 
   expect Stdout.out.contains("something else has changed") and Fs.files["jobs"] == "# theirs"
@@ -85,7 +80,7 @@ test "moves that are abandoned leave the file alone, and are listed" {
 
 test "an abandoned move is listed with its job's limit" {
   run_as_written()
-  Fs.files["jobs"] = copy "daily 02:00 30m backup @22:00-06:00 # nightly".bytes
+  write_file("daily 02:00 30m backup @22:00-06:00 # nightly")
   Stdin.after(1s, "j.qd")
   expect main() == 0
   expect Log.lines == ["heatgrid: not saved: line 1: daily 02:05 30m backup @22:00-06:00"]
@@ -110,7 +105,7 @@ test "q asks about a saved move that has been undone" {
 test "bytes that aren't text, and other systems' line endings, survive a save" {
   run_as_written()
   rest = concat([" 5m caf", [0xe9], "\r\n# ", [0xff, 0], "\r\n\n", [0xc3]])
-  Fs.files["jobs"] = concat(["\u{feff}mon 02:00", rest])
+  write_file(concat(["\u{feff}mon 02:00", rest]))
   Stdin.after(1s, "j.sq")
   Stdin.after(2s, "\x03")  // If the save were refused, q would wait for an answer.
   expect main() == 0 and Fs.files["jobs"] == concat(["\u{feff}mon 02:05", rest])
@@ -122,8 +117,6 @@ fn screen_text() -> Text {
   _ = screen.push(Stdout.out)
   screen.frame(0).text()
 }
-
-fn write_file(contents: Str) { Fs.files["jobs"] = copy contents.bytes }
 
 test "a dropped move is counted and listed, though r and s arrive together" {
   run_as_written()
@@ -248,7 +241,7 @@ test "the sample has limits, which its jobs fit, and its backup is offered a tim
 test "on a 16-color terminal, only the sample's worst hour has the legend's red" {
   run_as_written()
   Env.vars["TERM"] = "xterm"
-  Fs.files["jobs"] = copy sample
+  write_file(sample)
   Stdin.after(2s, "q")
   (_, drawn) = tasks.all(main, () => {
     _ = tasks.sleep(1s)

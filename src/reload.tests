@@ -160,7 +160,7 @@ test "unreadable lines stay counted beside all the rest, until they're mended" {
     "1 job is outside", "Peak 2", "│• a [outside]", "Better: tue 00:00", "q quit",
   ])
   program.expect_after("\rs", counts, hidden: ["outside", "unsaved"])
-  Fs.files["jobs"] = Fs.files["jobs"].replace("1h 30m", "1h30m")
+  write_file(Fs.files["jobs"].replace("1h 30m", "1h30m"))
   program.expect_after("s", counts)
   program.expect_after("r", ["1 dropped move"], hidden: ["unreadable", "outside"])
 }

@@ -1,18 +1,12 @@
-import system { FakeDisk }
 import tasks
-
-fn disk_with(contents: Str) -> FakeDisk {
-  var disk = FakeDisk.new()
-  disk.files["jobs"] = copy contents.bytes
-  disk
-}
+import ./harness { disk_with, write_file }
 
 with Fs, Disk, FileInfo, FileControl = disk_with("old")
 
 fn save_over_old(revised: Str) { save("jobs", [copy "old".bytes], revised) }
 
 test "someone else's edit isn't overwritten" {
-  Fs.files["jobs"] = copy "theirs".bytes
+  write_file("theirs")
   expect save_over_old("new") fails ChangedByOthers {}
   expect Fs.files["jobs"] == "theirs"
 }
