@@ -72,3 +72,18 @@ pub fn frame_after(keys: Str, contents: Str = night, size: (Int, Int) = usual_si
 pub fn screen_after(keys: Str, contents: Str = night, size: (Int, Int) = usual_size) -> Text {
   frame_after(keys, contents, size).text()
 }
+
+pub fn background_of(frame: Frame, text: Str) -> tui.Color? {
+  for row in frame.runs() {
+    if row.first_where(run => run.text == text) is some(run) { return run.style.background }
+  }
+
+  none
+}
+
+pub fn line_with(screen: Str, text: Str) -> Str {
+  screen.lines().first_where(line => line.contains(text)) else panic("no {text} in {screen}")
+}
+
+// So that it doesn't matter where a row ends.
+pub fn without_blanks(text: Str) -> Text { text.replace(" ", "").replace("\n", "") }

@@ -1,169 +1,10 @@
 import system { FakeDisk }
-import extra/tui { Frame }
-import ./harness { Program, down, frame_after, left, night, opened, right, screen_after, up }
+import ./harness {
+  Program, background_of, down, frame_after, left, line_with, night, opened, right, screen_after,
+  up, without_blanks,
+}
 
 with Fs, Disk, FileInfo, FileControl = FakeDisk.new()
-
-fn background_of(frame: Frame, text: Str) -> tui.Color? {
-  for row in frame.runs() {
-    if row.first_where(run => run.text == text) is some(run) { return run.style.background }
-  }
-
-  none
-}
-
-test "the grid shows each hour's peak, and opens on the week's" {
-  screen = screen_after("")
-  expect screen.contains("4 jobs") and screen.contains("Peak 3 at Tue 02:25")
-  expect screen.contains("Mon  ·  ·  2  ·  · ")
-  expect screen.contains("Tue  ·  · [3] 1  · ")
-  expect screen.contains("Sun  ·  ·  1  ·  · ")
-}
-
-test "the hours and the days are named beside their cells" {
-  screen = screen_after("")
-  hours = List.filled_by(24, hour => hour.zero_pad(2)).join(" ")
-  expect screen.lines()[1].trim_end() == "        {hours}"
-  expect screen.lines()[2..9].map(line => line[4..8]).join("") == "Mon Tue Wed Thu Fri Sat Sun "
-}
-
-test "a count that would fill its cell shows as +" {
-  (length, shown) = each((99, "99 "), (100, " + "), (999, " + "), (1000, " + "))
-  expect screen_after("", "daily 00:00/1m {length}m a").contains("Tue {shown.repeat(23)}")
-}
-
-test "neighboring counts don't run together" {
-  contents = "mon 02:00 10m a\n".repeat(111)
-    + "mon 03:00 10m b\n".repeat(11)
-    + "mon 04:00 10m c\n".repeat(99)
-  screen = screen_after("", contents)
-  expect screen.contains("Mon  ·  · [+]11 99  · ")
-  expect screen.contains("Mon 02:00–03:00 · 111 jobs, at most 111 at once")
-  expect screen_after(down, contents).contains("Mon  ·  ·  + 11 99  · ")
-  expect screen_after("", contents, (120, 24)).contains("[111] 11  99 ")
-}
-
-test "a busier cell is hotter" {
-  expect background_of(frame_after(""), "[3]") == :numbered(214)
-  expect background_of(frame_after(right), "[1]") == :numbered(17)
-}
-
-test "the arrows move the cursor, round the ends of the week" {
-  expect screen_after(down).contains("Wed  ·  · [2]")
-  expect screen_after(up + up).contains("Sun  ·  · [1]")
-  expect screen_after(up + left.repeat(3))
-    .lines()
-    .any(line => line.contains("Sun") and line.ends_with("[·]"))
-}
-
-test "an empty file is an empty week" { expect screen_after("", "").contains("0 jobs") }
-
-test "the week stretches to the edge of a large terminal" {
-  rows = frame_after("", size: (150, 50)).runs()
-  colored = rows.filter(row => row.last() is some(run) and run.style.background != :usual)
-  expect colored.count(row => tui.row_width(row) == 150) >= 21
-}
-
-test "a narrow terminal has even cells, and still shows the peak" {
-  screen = screen_after("j.", size: (60, 24))
-  expect screen.contains("Tue · · 3 1{" ·".repeat(20)}")
-  expect screen.contains("1 unsaved") and screen.contains("Peak 3 at Tue 02:25")
-}
-
-test "any size of terminal can be drawn" {
-  columns = each(0, 1, 5, 27, 40, 79)
-  rows = each(0, 1, 3, 12, 24)
-  screen = screen_after(right, size: (columns, rows))
-  _ = frame_after(each("jb", "?", "e", "j.q"), night + "\njunk", (columns, rows))
-  if columns >= 27 and rows >= 12 { expect screen.contains("Sun") }
-}
-
-fn line_with(screen: Str, text: Str) -> Str {
-  screen.lines().first_where(line => line.contains(text)) else panic("no {text} in {screen}")
-}
-
-test "the jobs behind the cell are listed on a timeline" {
-  screen = screen_after("")
-  expect screen.contains("Tue 02:00–03:00 · 4 jobs, at most 3 at once")
-  expect screen.contains("at once 11111111112233322211·····11111")
-  expect line_with(screen, "backup").contains("Tue 02:00 30m        ━━━━━━━━━━━━━━━   ")
-  expect line_with(screen, "vacuum").contains("Tue 02:25 10m                    ╺━━━━╸  ")
-}
-
-test "the list follows the cursor" {
-  screen = screen_after(right)
-  expect screen.contains("1 job,") and line_with(screen, "report").contains("Tue 02:50 20m")
-  expect not screen.contains("backup")
-  expect screen_after(left).contains("Nothing runs in this hour.")
-}
-
-test "Monday's list has a run that began on Sunday" {
-  screen = screen_after("", "sun 23:00 2h late\nmon 00:00/20m 5m often")
-  expect line_with(screen, "late").contains("Sun 23:00 2h")
-  expect line_with(screen, "often").contains("Mon 00:00 5m ×3")
-}
-
-test "a list that doesn't fit says so" {
-  expect screen_after("", "mon 02:00 5m job\n".repeat(30)).contains(" of 30")
-}
-
-test "Tab and Shift-Tab go round the cell's jobs" {
-  expect screen_after("\t").contains("• backup  daily 02:00 for 30m")
-  expect screen_after(each("\t\t", "jj", "jjjk")).contains("• export  mon-fri 02:20 for 20m")
-  expect screen_after("\x1b[Z").contains("• report  tue 02:50")
-  expect screen_after("jjjjj").contains("• backup  daily")
-  expect screen_after(left + "\t").contains("Move to a busier cell")
-}
-
-test "jobs whose long names begin alike can be told apart by picking them" {
-  backups = """
-    daily 02:00 5m /usr/local/bin/backup-database.sh --name orders
-    daily 02:00 5m /usr/local/bin/backup-database.sh --name users
-    """
-  size = each((80, 24), (200, 50))
-  expect screen_after("j", backups, size).contains("--name orders  daily 02:00")
-  expect screen_after("jj", backups, size).contains("--name users  daily 02:00")
-}
-
-type Columns = Int where 80 <= it <= 200
-type Rows = Int where 24 <= it <= 60
-type NameWords = Int where 1 <= it <= 20
-type DayCount = Int where 1 <= it <= 6
-
-// So that it doesn't matter where a row ends.
-fn without_blanks(text: Str) -> Text { text.replace(" ", "").replace("\n", "") }
-
-test "the picked job's name and times are shown whole, on any screen that's large enough" (
-  columns: Columns,
-  rows: Rows,
-  words: NameWords,
-  day_count: DayCount,
-) {
-  stem = each("--arg", "dir/", "数据")
-  name = List.filled_by(words, word => "{stem}{word}").join(" ")
-  times = "{week.day_names[..day_count].join(",")} 09:00-17:00/30m"
-  screen = screen_after("j.b", "{times} 1h30m {name}\nmon 09:00 3h other", (columns, rows))
-  moved = times.replace(":00", ":05")
-  expect without_blanks(screen).contains(without_blanks("• {name} {moved} for 1h30m (5m later)"))
-  expect screen.contains("Better: ") and screen.contains("q quit")
-}
-
-test "an enormous name doesn't push the job's times or the offer off the screen" {
-  screen = screen_after("jb", "mon 02:00 5m {"long ".repeat(500)}\nmon 02:00 5m other")
-  expect screen.contains("mon 02:00 for 5m") and screen.contains("Better: mon 02:05")
-}
-
-test "the picked job's other cells are marked" {
-  screen = screen_after("jj")
-  expect screen.contains("Fri  ·  ·  2• · ") and screen.contains("Sat  ·  ·  1  · ")
-}
-
-test "picking turns the pages of a long list" {
-  var contents = ""
-  for number in 1..=30 { contents.add("mon 02:00 5m job{number}\n") }
-  screen = screen_after("k", contents)
-  expect screen.contains("–30 of 30") and line_with(screen, "job30").contains("██▌")
-}
 
 test "each key nudges by its own step" {
   (key, expected) = each(
@@ -191,11 +32,6 @@ test "undo takes back moves in order, whichever job is picked" {
 }
 
 test "a nudge needs a picked job" { expect screen_after(".").contains("Pick a job first") }
-
-test "p goes to the next cell that's at the peak" {
-  expect screen_after("p", "tue,sat 05:00 5m a").contains("Sat 05:00–06:00")
-  expect screen_after("pp", "tue,sat 05:00 5m a").contains("Tue 05:00–06:00")
-}
 
 test "b offers a better time, and Enter takes it" {
   offered = screen_after("jb")
