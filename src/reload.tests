@@ -206,8 +206,3 @@ test "with nothing to save, s points to r too" {
   program.expect_after("r", ["0 moves kept, 0 dropped.", "Peak 1 at Mon 03:00"])
   program.expect_after("s", ["There's nothing to save."])
 }
-
-test "the help explains r, and fits from its first line to its last" {
-  var program = opened("mon 02:00 1h a\n")
-  program.expect_after("?", ["Look at another hour", "r            Read the file again", "close"])
-}

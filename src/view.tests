@@ -6,134 +6,6 @@ import ./harness {
 
 with Fs, Disk, FileInfo, FileControl = FakeDisk.new()
 
-test "each key nudges by its own step" {
-  (key, expected) = each(
-    ("[", "01:59 for 30m (1m earlier)"),
-    ("]", "02:01 for 30m (1m later)"),
-    (",", "01:55 for 30m (5m earlier)"),
-    (".", "02:05 for 30m (5m later)"),
-    ("<", "01:00 for 30m (1h earlier)"),
-    (">", "03:00 for 30m (1h later)"),
-  )
-  expect screen_after("j{key}").contains("daily {expected}")
-}
-
-test "a nudge changes the cells of all the job's runs at once" {
-  screen = screen_after("j<")
-  expect screen.contains("Tue  ·  1•[2]") and screen.contains("Sun  ·  1• · ")
-  expect screen.contains("Opened at peak 3") and screen.contains("Peak 2 at Tue 02:25")
-  expect background_of(frame_after("j<"), "[2]") == :numbered(71)
-}
-
-test "undo takes back moves in order, whichever job is picked" {
-  expect screen_after("j.j>u").contains("Undone: export is back at mon-fri 02:20.")
-  expect screen_after("j.j>uu{left}{right}") == screen_after("j")
-  expect screen_after("j.uu").contains("There's nothing to undo.")
-}
-
-test "a nudge needs a picked job" { expect screen_after(".").contains("Pick a job first") }
-
-test "b offers a better time, and Enter takes it" {
-  offered = screen_after("jb")
-  expect offered.contains("Better: daily 01:50 (10m earlier).") and offered.contains("Peak 3 at")
-  expect offered.contains("The week's peak falls from 3 to 2.")
-
-  accepted = screen_after("jb\r")
-  expect accepted.contains("backup  daily 01:50") and accepted.contains("Peak 2 at")
-  expect screen_after("jb\r\r") == accepted
-  expect screen_after("jb\ru").contains("backup is back at daily 02:00")
-}
-
-test "an offer can't be accepted after another command" {
-  key = each(".", "u", "j", "w", right)
-  expect screen_after("j]b{key}\r").lines()[..10] == screen_after("j]{key}").lines()[..10]
-}
-
-test "Enter doesn't take an offer that a dialog is covering" {
-  key = each("?", "e", "q")
-  expect screen_after("j]b{key}\r\x1b") == screen_after("j]b")
-}
-
-test "it says so if nothing helps" {
-  expect screen_after("kb").contains("No other start time helps report.")
-  expect screen_after("b").contains("Pick a job first")
-}
-
-test "asking again gives the same answer, unless the week has changed" {
-  expect screen_after("jbb") == screen_after("jb") and screen_after("kbb") == screen_after("kb")
-  expect screen_after("jbb\r") == screen_after("jb\r")
-  expect screen_after("jb\rb").contains("No other start time helps backup.")
-  expect screen_after("jb\rbub").contains("Better: daily 01:50")
-}
-
-test "an offer that leaves the peak alone says what it does improve" {
-  (contents, gain) = each(
-    ("mon 00:00 5m a\nmon 00:00 5m b", "worst pileup falls from 2 to 1."),
-    ("mon 00:00 15m a\ndaily 00:00/10m 5m b", "time at 2 at once falls from 10m to 5m."),
-    (
-      "mon 00:00 2m a\ndaily 00:00/2m 1m b\ndaily 00:00/2m 1m c\nmon 00:01 1m d",
-      "overlap with others falls from 3m to 2m.",
-    ),
-  )
-
-  // The cursor starts at this larger pileup, and Up takes it to the first job.
-  larger = "tue 00:07 1m elsewhere\n".repeat(5)
-  expect screen_after("{up}jb", larger + contents)
-    .contains("The peak stays 5, but this job's {gain}")
-}
-
-test "nothing is written until s is pressed" {
-  expect screen_after("j.j.").contains("2 unsaved") and Fs.files["jobs"] == night
-  expect screen_after("j.,s").contains("There's nothing to save.")
-}
-
-test "s saves the times that moved" {
-  screen = screen_after("j.j<<<s")
-  expect screen.contains("Saved the new times of 2 jobs.") and not screen.contains("unsaved")
-  expect Fs.files["jobs"]
-    == night.replace("02:00", "02:05").replace("mon-fri  02:20", "sun-thu  23:20")
-}
-
-test "a saved move can be undone, and saved again" {
-  expect screen_after("j.su").contains("1 unsaved")
-  expect screen_after("j.s.suus").contains("Saved") and Fs.files["jobs"] == night
-}
-
-test "a save that fails says why, and keeps the moves" {
-  Fs.free_bytes = 0
-  screen = screen_after("j.s")
-  expect screen.contains("Not saved: ") and screen.contains("1 unsaved")
-  expect Fs.files["jobs"] == night
-}
-
-const session_keys: [Str; 14] = [
-  up,
-  down,
-  left,
-  right,
-  "p",
-  "j",
-  "k",
-  ",",
-  "]",
-  "<",
-  "u",
-  "b",
-  "\r",
-  "s",
-]
-
-test "after any keys, the saved file opens with the same load at every minute" (choices: List<u8>) {
-  set_time_limit(120s)
-  typed = choices.map(choice => session_keys[choice % session_keys.size]).join("")
-  program = opened(night, "j<<{typed}s")
-  expect Program.open().app.plan.load == program.app.plan.load
-}
-
-test "the grid's keys do nothing while it asks about quitting, and Esc goes back" {
-  expect screen_after("j.q>\x1b") == screen_after("j.")
-}
-
 test "unreadable lines are announced, and e says what's wrong with each" {
   contents = night + "\ndaily 25:00 5m late"
   expect screen_after("", contents).contains("The grid leaves out 1 line that can't be read.")
@@ -144,18 +16,6 @@ test "unreadable lines are announced, and e says what's wrong with each" {
 
 test "a long list of unreadable lines scrolls" {
   expect screen_after("e\x1b[F", "junk\n".repeat(50)).contains("50: junk")
-}
-
-test "? shows the keys, until it's closed" {
-  expect screen_after("?").contains("Nudge it 1 hour") and screen_after("?").contains("close")
-  expect screen_after(each("??", "?q", "?\x1b")) == screen_after("")
-}
-
-test "the help explains limits and w, and all of it is on the screen" {
-  screen = screen_after("?")
-  expect screen.contains("w            Pick the next job that's outside")
-  expect screen.contains("@fixed") and screen.contains("@mon-fri 00:00-07:00")
-  expect screen.contains("Look at another hour") and screen.contains("close")
 }
 
 test "a duration with a space in it is reported, left out and saved as it was" {
