@@ -1,8 +1,8 @@
 // Types keys into the view and into a plain model, and compares the screen and the file after each.
 import system { FakeDisk }
 import extra/tui { Color, Frame, Style }
-import ./harness { Program, screen_after, write_file }
-import ./model { Job, Key, Week, Window }
+import ../harness { Program, screen_after, write_file }
+import ../model { Job, Key, Week, Window }
 
 with Fs, Disk, FileInfo, FileControl = FakeDisk.new()
 

@@ -1,8 +1,8 @@
 // Edits the file while the view is open, and presses r.
 import io
 import system { FakeDisk }
-import ./harness { opened, write_file }
-import ./model { Key }
+import ../harness { opened, write_file }
+import ../model { Key }
 
 with Fs, Disk, FileInfo, FileControl = FakeDisk.new()
 
