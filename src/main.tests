@@ -118,6 +118,82 @@ fn screen_text() -> Text {
   screen.frame(0).text()
 }
 
+test "a daily job that's moved by a day is unsaved until a save, which changes no byte" {
+  run_as_written()
+  write_file("daily 02:00 10m a\n")
+  Stdin.after(1s, "\t{">".repeat(24)}")
+  Stdin.after(3s, "s")
+  Stdin.after(5s, "q")
+  (code, _) = tasks.all(main, () => {
+    _ = tasks.sleep(2s)
+    expect screen_text().contains("daily 02:00 for 10m (1d later)")
+    expect screen_text().contains("1 unsaved")
+    _ = tasks.sleep(2s)
+    expect screen_text().contains("Saved the new times of 1 job.")
+  })
+
+  expect code == 0 and Fs.files["jobs"] == "daily 02:00 10m a\n"
+  expect not Stdout.out.contains("Save before you quit?") and Log.lines.is_empty()
+}
+
+test "an escape code in a name reaches neither the screen nor the list at exit" {
+  run_as_written()
+  write_file("mon 02:00 1h a\x1b[31mb   c   @Mon\t0:00-9:00  # note\n")
+  Stdin.after(1s, "\t.")
+  Stdin.after(3s, "\x03")
+  (code, _) = tasks.all(main, () => {
+    _ = tasks.sleep(2s)
+    expect screen_text().contains("• a?[31mb   c  mon 02:05")
+  })
+
+  expect code == 130
+  expect Log.lines == [`heatgrid: not saved: line 1: mon 02:05 1h a\x1b[31mb   c @Mon 0:00-9:00`]
+}
+
+test "of a move that the file has, one that it lacks and one that it refuses, the last is listed" {
+  run_as_written()
+  write_file("mon 02:00 1h a\nmon 02:00 1h b\nmon 02:00 1h c\n")
+  Stdin.after(1s, "j>j.j<")
+  Stdin.after(3s, "r")
+  Stdin.after(5s, "u")
+  Stdin.after(7s, "u")
+  Stdin.after(9s, "q")
+  (code, _) = tasks.all(main, () => {
+    _ = tasks.sleep(2s)
+    write_file("mon 03:00 1h a\nmon 02:00 1h b\nmon 02:00 1h c @fixed\n")
+    _ = tasks.sleep(2s)
+    expect screen_text().contains("2 moves kept, 1 dropped. First dropped: c")
+    expect screen_text().contains("1 unsaved")
+    for reply in ["b is back at mon 02:00.", "There's nothing to undo."] {
+      _ = tasks.sleep(2s)
+      expect screen_text().contains(reply)
+    }
+  })
+
+  expect code == 0 and Log.lines == ["heatgrid: dropped: mon 01:00 1h c"]
+}
+
+test "a dropped move stays counted and listed, though I make it again and save it" {
+  run_as_written()
+  write_file("mon 02:00 1h a\n")
+  Stdin.after(1s, "j.")
+  Stdin.after(3s, "r")
+  Stdin.after(5s, "r\t.s")
+  Stdin.after(7s, "q")
+  (code, _) = tasks.all(main, () => {
+    for text in ["", "mon 02:00 1h a\n"] {
+      _ = tasks.sleep(2s)
+      write_file(text)
+    }
+
+    _ = tasks.sleep(2s)
+    expect screen_text().contains("1 dropped move")
+  })
+
+  expect code == 0 and Fs.files["jobs"] == "mon 02:05 1h a\n"
+  expect Log.lines == ["heatgrid: dropped: mon 02:05 1h a"]
+}
+
 test "a dropped move is counted and listed, though r and s arrive together" {
   run_as_written()
   write_file("mon 02:00 1h alpha\nmon 02:00 1h beta\n")

@@ -178,6 +178,20 @@ fn try_to_save_to_a_named_pipe() {
   io.remove("jobs")
 }
 
+fn save_through_a_symbolic_link() {
+  io.save("target", "mon 02:00 1h a\n")
+  file_details.chmod("target", 0o640)
+  io.remove("jobs")
+  file_details.make_symlink("target", "jobs")
+  type_into_program([("\t.s", "Saved")])
+  if file_details.link_target("jobs") != "target" { panic("the link was changed") }
+  if io.read_text("target") != "mon 02:05 1h a\n" { panic("the link's file wasn't saved") }
+
+  details = file_details.metadata("target", follow: false) else panic("the link's file is gone")
+  if (details.mode & 0o777) != 0o640 { panic("the permissions were changed") }
+  io.remove("jobs")
+}
+
 fn main() {
   flatten_a_pileup()
   work_on_a_large_schedule()
@@ -187,4 +201,5 @@ fn main() {
   hold_down_b()
   hold_down_keys_late_in_the_week()
   try_to_save_to_a_named_pipe()
+  save_through_a_symbolic_link()
 }

@@ -1,7 +1,9 @@
 // The week's grid, the header above it, the cursor, and screens of any size.
 import system { FakeDisk }
 import extra/tui
-import ../harness { background_of, down, frame_after, left, night, right, screen_after, up }
+import ../harness {
+  background_of, down, frame_after, left, line_with, night, right, screen_after, up,
+}
 
 with Fs, Disk, FileInfo, FileControl = FakeDisk.new()
 
@@ -39,6 +41,20 @@ test "neighboring counts don't run together" {
 test "a busier cell is hotter" {
   expect background_of(frame_after(""), "[3]") == :numbered(214)
   expect background_of(frame_after(right), "[1]") == :numbered(17)
+}
+
+test "with a high peak, red also covers counts a little below it" {
+  contents =
+    "mon 02:00 10m a\n".repeat(50) + "mon 04:00 10m b\n".repeat(44) + "mon 06:00 10m c\n".repeat(43)
+  frame = frame_after("", contents)
+  expect background_of(frame, "50 ") == :numbered(160)
+  expect background_of(frame, "44 ") == :numbered(160)
+  expect background_of(frame, "43 ") == :numbered(130)
+
+  screen = frame.text()
+  expect line_with(screen, "Most at once").words().list().join(" ")
+    == "Most at once 0 1 2 9 16 23 30 37 44 more"
+  expect screen.contains("at once +++++{"·".repeat(25)}")
 }
 
 test "an empty file is an empty week" { expect screen_after("", "").contains("0 jobs") }

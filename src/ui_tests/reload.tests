@@ -105,6 +105,14 @@ test "a move is made again from any other days or start" {
   expect Fs.files["jobs"] == "{moved} 1h alpha\n"
 }
 
+test "a start includes its repeat, so a line with another interval doesn't have my move" {
+  var program = opened("mon 02:00/6h 10m a\n", "j>")
+  write_file("mon 03:00/4h 10m a\n")
+  program.expect_after("r", ["1 move kept, 0 dropped."])
+  program.expect_after("s", ["Saved"])
+  expect Fs.files["jobs"] == "mon 04:00/4h 10m a\n"
+}
+
 test "a line has the move if it has its runs, unless the old line had them too" {
   (key, edited, saved) = each(
     (",", "00:55/60m", "00:55/60m"),
