@@ -2,7 +2,7 @@
 import io
 import ./advice { Obstacle, Suggestion }
 import ./identity { are_same_job }
-import ./job { Job, are_starts_later, fits, may_move }
+import ./job { Job, Refusal, are_starts_later, fits, may_move }
 import ./layout
 import ./plan { Plan }
 import ./schedule { Entry, Schedule, revision_has_the_moved_jobs }
@@ -20,16 +20,40 @@ pub type Command =
   | suggest
   | accept
 
-// What the program has to say about the last command. An offer lasts only until the next command,
-// so it can't be accepted after the week has changed.
+// How the last command went, which messages.stet puts into words. An offer lasts only until the
+// next command, so it can't be accepted after the week has changed.
 pub type Reply =
   | nothing
-  | note(Text)
-  | warning(Text)
+  | opened
+  | note(Note)
+  | warning(Warning)
   | offer(index: Size, Suggestion)
   | no_offer(index: Size, Obstacle)
   // The dropped jobs' names are in the old file's order.
   | reloaded(kept: Size, dropped: List<Text>)
+
+pub type Note =
+  | undone(index: Size)
+  | no_job_outside
+  | saved(job_count: Size)
+  | nothing_to_save
+  | file_unchanged
+
+// Why a command wasn't carried out.
+pub type Warning =
+  | no_job_in_hour
+  | no_job_picked
+  | not_moved(Refusal)
+  | nothing_to_undo
+  | save_failed(SaveFailure)
+  | cannot_read(io.Error)
+
+// With no moves to write, a save still checks the file, and the last two come from that.
+pub type SaveFailure =
+  | would_overwrite
+  | cannot_write(io.Error)
+  | has_changed
+  | cannot_check(io.Error)
 
 fn Reply.is_advice(self) -> Bool { self is :offer(_, _) | :no_offer(_, _) }
 
@@ -103,26 +127,13 @@ pub fn App.new(take path: Path, contents: [u8]) -> App {
   )
   App {
     path,
-    reply: opening_reply(schedule),
+    reply: :opened,
     schedule: Frozen.of(schedule),
     file_versions: [FileVersion { contents: Frozen.of(copy contents), shifts: plan.shifts() }],
     dropped: Frozen.of([]),
     opening_peak: plan.peak(),
     cursor: plan.peak_minute() / minutes_per_hour,
     plan,
-  }
-}
-
-pub fn opening_reply(schedule: Schedule) -> Reply {
-  if not schedule.unreadable.is_empty() {
-    lines = schedule.unreadable.size.with_noun("line", "lines")
-    return :warning("The grid leaves out {lines} that can't be read. Press e to see why.")
-  }
-
-  if schedule.entries.is_empty() {
-    :note("This file has no jobs. Press ? to see how to write one.")
-  } else {
-    :nothing
   }
 }
 
@@ -268,11 +279,10 @@ pub fn App.save(edit self) {
     @file_versions.map(version => copy version.contents[..]),
     revised.contents,
   ) catch e {
-    @reply = :warning(match e {
-      storage.ChangedByOthers(_) =>
-        "Not saved: something else has changed the file. Press r to read it again."
-      io.Error(error) => "Not saved: {error.unquoted()}"
-    })
+    @reply = :warning(:save_failed(match e {
+      storage.ChangedByOthers(_) => :would_overwrite
+      io.Error(error) => :cannot_write(error)
+    }))
 
     if e is io.Error(_) and storage.may_hold(@path, revised.contents) {
       @file_versions.push_unique(revised)
@@ -282,20 +292,20 @@ pub fn App.save(edit self) {
   }
 
   @file_versions = [revised]
-  @reply = :note("Saved the new times of {unsaved.size.with_noun("job", "jobs")}.")
+  @reply = :note(:saved(unsaved.size))
 }
 
 // Something else may have changed the file since it was last read or saved.
 fn App.check_file(edit self) {
   found = storage.read_again(@path) catch e {
-    @reply = :warning("Can't check the file: {e.unquoted()}")
+    @reply = :warning(:save_failed(:cannot_check(e)))
     return
   }
 
   @reply = if @is_unchanged(found) {
-    :note("There's nothing to save.")
+    :note(:nothing_to_save)
   } else {
-    :warning("Something else has changed the file. Press r to read it again.")
+    :warning(:save_failed(:has_changed))
   }
 }
 
@@ -424,12 +434,12 @@ pub fn App.reload(edit self) {
   }
 
   contents = storage.read_again(@path) catch e {
-    @reply = :warning("Can't read the file: {e.unquoted()}")
+    @reply = :warning(:cannot_read(e))
     return
   }
 
   if @is_unchanged(contents) {
-    @reply = :note("The file hasn't changed.")
+    @reply = :note(:file_unchanged)
     return
   }
 
@@ -519,7 +529,7 @@ fn App.pick(edit self, listed: [Size]) {
   proved require @reply is :nothing, every index in listed { index < @plan.jobs.size }
 
   if listed.is_empty() {
-    @reply = :warning("Nothing runs in this hour. Move to a busier cell to pick a job.")
+    @reply = :warning(:no_job_in_hour)
     return
   }
 
@@ -532,7 +542,7 @@ fn App.pick_outside(edit self) {
   proved require @reply is :nothing
 
   index = @plan.next_outside(if @picked is some(picked) { picked + 1 } else { 0 }) else {
-    @reply = :note("No job is outside its windows.")
+    @reply = :note(:no_job_outside)
     return
   }
 
@@ -546,11 +556,7 @@ fn App.nudge(edit self, minutes: Int) {
 
   index = @picked else return @ask_for_a_pick()
   refusal = @plan.jobs[index].refusal(wrap(minutes)) else return @plan.move(index, wrap(minutes))
-  @reply = :warning(match refusal {
-    :fixed => "Not moved: this job is fixed."
-    :run_outside(start) =>
-      "Not moved: a run at {week.moment_text(start)} would be outside this job's windows."
-  })
+  @reply = :warning(:not_moved(refusal))
 }
 
 fn App.suggest(edit self) {
@@ -561,16 +567,16 @@ fn App.suggest(edit self) {
   }
 }
 
-fn App.ask_for_a_pick(edit self) { @reply = :warning("Pick a job first, with Tab.") }
+fn App.ask_for_a_pick(edit self) { @reply = :warning(:no_job_picked) }
 
 fn App.undo(edit self) {
   proved require @reply is :nothing
 
   index = @plan.undo() else {
-    @reply = :warning("There's nothing to undo.")
+    @reply = :warning(:nothing_to_undo)
     return
   }
 
   @picked = index
-  @reply = :note("Undone: {@schedule.entries[index].name} is back at {@timing_text(index)}.")
+  @reply = :note(:undone(index))
 }

@@ -1,5 +1,6 @@
 import tasks
 import ./harness { disk_with, write_file }
+import ./messages { Message }
 import ./model { Spelling }
 
 const backup = "daily 02:00 30m backup\n"
@@ -12,6 +13,12 @@ fn app_after_a_nudge(minutes: Int) -> App {
   app.perform(:pick_next)
   app.perform(:nudge(minutes))
   app
+}
+
+// The one message in the app's reply.
+fn said(app: App) -> Message {
+  [message] = messages.for_reply(app, name_width: 80) else panic("there isn't just one message")
+  message
 }
 
 // Saves on a disk that fails once, after this many of the save's steps.
@@ -41,7 +48,7 @@ test "what a failed save left in the file isn't taken for someone else's edit" {
   var app = app_after_a_faulty_save()
   app.perform(:nudge(5))
   app.save()
-  expect app.reply == :note("Saved the new times of 1 job.")
+  expect said(app) == :note("Saved the new times of 1 job.")
   expect Fs.files["jobs"] == "daily 02:10 30m backup\n"
 }
 
@@ -66,16 +73,16 @@ test "with no new moves, a save still tells me if my saved ones were overwritten
   var app = app_after_a_faulty_save()
   app.save()
   app.save()
-  expect app.reply == :note("There's nothing to save.")
+  expect said(app) == :note("There's nothing to save.")
 
   write_file(backup)
   app.save()
-  expect app.reply is :warning(text) and text.contains("Something else has changed the file.")
+  expect said(app) is :warning(text) and text.contains("Something else has changed the file.")
   expect Fs.files["jobs"] == backup
 
   io.remove("jobs")
   app.save()
-  expect app.reply is :warning(why) and why.contains("no such file")
+  expect said(app) is :warning(why) and why.contains("no such file")
   expect not Fs.files.has("jobs")
 }
 
@@ -109,7 +116,7 @@ test "r doesn't take what a failed save left for a change" {
   var app = app_after_a_faulty_save()
   unsaved = app.unsaved()
   app.reload()
-  expect app.reply == :note("The file hasn't changed.") and app.unsaved() == unsaved
+  expect said(app) == :note("The file hasn't changed.") and app.unsaved() == unsaved
 }
 
 test "after a save that couldn't even look at the file, r makes the whole move from an edited time" {

@@ -1,13 +1,13 @@
 // How the screen is laid out, and what each key does.
 import extra/term_ui as ui
 import extra/tui { Style }
-import ./advice { Obstacle, Suggestion }
-import ./app { App, Command, Reply, opening_reply }
+import ./app { App, Command }
 import ./cell
 import ./dialogs
 import ./grid
 import ./heat
-import ./week { days_per_week, hours_per_day, minutes_text, moment_text }
+import ./messages
+import ./week { days_per_week, hours_per_day, moment_text }
 
 const muted = Style { dim: true }
 
@@ -23,10 +23,10 @@ pub fn show(edit app: App) {
       grid.draw(edit frame, app, rows_per_day)
     })
 
-    with_footer(loss_counts(app), () => cell.show(app))
+    with_footer(messages.left_out_counts(app), () => cell.show(app))
     outside_notice(app.plan.outside_count())
     picked_job(app, columns)
-    show_reply(app, app.reply, columns)
+    show_reply(app, columns)
     ui.label(
       "←↑↓→ look  Tab pick  , . nudge  b better time  u undo  s save  ? help  q quit",
       style: muted,
@@ -97,22 +97,6 @@ fn header(app: App, is_wide: Bool) {
   })
 }
 
-// These aren't part of the reply, which the next key can replace before it's drawn.
-fn loss_counts(app: App) -> List<Text> {
-  var counts = List<Text>()
-  unreadable = app.schedule.unreadable.size
-  if unreadable > 0 {
-    counts.push(unreadable.with_noun("unreadable line", "unreadable lines"))
-  }
-
-  dropped = app.dropped.size
-  if dropped > 0 {
-    counts.push(dropped.with_noun("dropped move", "dropped moves"))
-  }
-
-  counts
-}
-
 // Writes these at the right end of the panel's bottom border, where they take no row from the rest.
 fn with_footer(notices: [Text], panel: fn()) {
   if notices.is_empty() { return panel() }
@@ -132,10 +116,9 @@ fn with_footer(notices: [Text], panel: fn()) {
 
 // This comes before the picked job and the reply, so that long ones can't push it off the screen.
 fn outside_notice(count: Int) {
-  if count == 0 { return }
-
-  jobs = count.with_noun("job is outside its windows", "jobs are outside their windows")
-  ui.label("{jobs}. Press w to pick the next.", style: Style { color: :yellow })
+  if count > 0 {
+    ui.label(messages.outside_text(count), style: Style { color: :yellow })
+  }
 }
 
 // The list cuts names short, so this wraps. It still cuts a huge name or limit, to leave room for
@@ -161,65 +144,17 @@ fn picked_job(app: App, columns: Size) {
   ])
 }
 
-fn show_reply(app: App, reply: Reply, columns: Size) {
-  match reply {
-    :nothing => ui.label("")
-    :note(text) => ui.text(text)
-    :warning(text) => ui.text(text, style: Style { color: :yellow, bold: true })
-    :no_offer(index, obstacle) => ui.text(obstacle_text(obstacle, app.schedule.entries[index].name))
-    :offer(index, suggestion) => {
-      timing = app.timing_text(index, suggestion.later_by)
-      style = Style { color: :green, bold: true }
-      ui.text(
-        "Better: {timing} ({week.shift_text(suggestion.later_by)}). Enter moves it there.",
-        style: style,
-      )
-      inside = if app.plan.is_outside[index] { "That brings it inside its windows. " } else { "" }
-      ui.text(inside + effect_text(suggestion, app.plan.peak()), style: Style { color: :green })
-    }
-    :reloaded(kept, dropped) => {
-      show_reply(app, moves_reply(kept, dropped, columns), columns)
-      notice = opening_reply(app.schedule)
-      if notice is not :nothing { show_reply(app, notice, columns) }
+fn show_reply(app: App, columns: Size) {
+  said = messages.for_reply(app, name_width: 2 * columns)
+
+  // The reply keeps a row even when there's nothing to say, so that the list doesn't jump.
+  if said.is_empty() { ui.label("") }
+  for message in said {
+    match message {
+      :note(text) => ui.text(text)
+      :warning(text) => ui.text(text, style: Style { color: :yellow, bold: true })
+      :offer(text) => ui.text(text, style: Style { color: :green, bold: true })
+      :effect(text) => ui.text(text, style: Style { color: :green })
     }
   }
-}
-
-// A huge name is cut, to leave room for the notice of unreadable lines.
-fn moves_reply(kept: Size, dropped: [Text], columns: Size) -> Reply {
-  counts = "Read the file again: {kept.with_noun("move", "moves")} kept, {dropped.size.with_commas()} dropped."
-  first = dropped.first() else return :note(counts)
-  :warning("{counts} First dropped: {tui.truncate(first, 2 * columns)}")
-}
-
-fn obstacle_text(obstacle: Obstacle, name: Str) -> Text {
-  match obstacle {
-    :fixed => "This job is fixed, so it has no other start time."
-    :nothing_helps => "No other start time helps {name}."
-    :windows_in_the_way => "This job's windows are in the way: every better start is outside them."
-    :nothing_fits => "No start fits this job's windows."
-    :peak_would_rise => "Every start that fits this job's windows would raise the week's peak."
-  }
-}
-
-// Names the most important thing that the move would change. It's for the better, unless the move
-// brings the job inside its windows.
-fn effect_text(suggestion: Suggestion, peak: Int) -> Text {
-  if suggestion.peak < peak {
-    return "The week's peak falls from {peak} to {suggestion.peak}."
-  }
-
-  Suggestion { before, after, .. } = suggestion
-  if after == before { return "The peak stays {peak}." }
-
-  goes = if after < before { "falls" } else { "rises" }
-  change = if after.worst != before.worst {
-    "worst pileup {goes} from {before.worst} to {after.worst}"
-  } else if after.minutes_at_worst != before.minutes_at_worst {
-    "time at {after.worst} at once {goes} from {minutes_text(before.minutes_at_worst)} to {minutes_text(after.minutes_at_worst)}"
-  } else {
-    "overlap with others {goes} from {minutes_text(before.overlap)} to {minutes_text(after.overlap)}"
-  }
-
-  "The peak stays {peak}, but this job's {change}."
 }
