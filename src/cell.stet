@@ -4,9 +4,8 @@ import extra/tui { Frame, Style }
 import ./app { App }
 import ./grid
 import ./heat
+import ./styles { caution, muted }
 import ./week { clock_text, minutes_per_hour, moment_text, wrap }
-
-const muted = Style { dim: true }
 
 // The ruler, and the count of jobs at once.
 const heading_rows = 2
@@ -93,7 +92,7 @@ fn draw_job(edit frame: Frame, app: App, index: Size, row: Int, timeline: Timeli
     reverse: is_picked,
   })
 
-  frame.append(mark, if job.limit is :fixed { muted } else { Style { color: :yellow } })
+  frame.append(mark, if job.limit is :fixed { muted } else { caution })
 
   if has_room_for_runs {
     starts = job.starts_of_runs_in(app.cursor)

@@ -1,8 +1,8 @@
 // The boxes that open over the grid.
 import extra/term_ui as ui
-import extra/tui { Style }
 import ./app { App }
 import ./schedule { Unreadable }
+import ./styles { caution }
 
 pub fn show(edit app: App) {
   dialog = app.dialog else return
@@ -52,7 +52,7 @@ fn unreadable_lines(edit app: App) {
       ui.scroll_list("lines", unreadable.size, height: :fixed(min(unreadable.size * 2, 12)), at => {
         Unreadable { line, problem } = unreadable[at]
         ui.label("{line + 1}: {app.schedule.lines[line].trim().utf8_lossy()}")
-        ui.label("  {problem.message}", style: Style { color: :yellow })
+        ui.label("  {problem.message}", style: caution)
       })
 
       ui.label("Saving keeps these as they are.")

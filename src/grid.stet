@@ -2,9 +2,9 @@
 import extra/tui { Frame, Style }
 import ./app { App }
 import ./heat
+import ./styles { muted }
 import ./week { Hour, day_names, days_per_week, hours_per_day }
 
-const heading = Style { dim: true }
 const cursor_heading = Style { bold: true }
 
 // The hours take one row above the days, and the legend takes one below.
@@ -14,7 +14,7 @@ pub fn draw(edit frame: Frame, app: App, rows_per_day: Size) {
   draw_hours(edit frame, app.cursor % hours_per_day)
   for day, name in day_names {
     top = 1 + day * rows_per_day
-    style = if day == app.cursor / hours_per_day { cursor_heading } else { heading }
+    style = if day == app.cursor / hours_per_day { cursor_heading } else { muted }
     frame.put(left_edge(frame, 0) - 4, top + (rows_per_day - 1) / 2, name, style)
     for hour in 0..hours_per_day {
       draw_cell(edit frame, app, day * hours_per_day + hour, top, rows_per_day)
@@ -41,7 +41,7 @@ fn draw_hours(edit frame: Frame, cursor_hour: Int) {
   // The first cell is the narrowest.
   step = if cell_width(frame, 0) >= 3 { 1 } else { 3 }
   for hour in 0..hours_per_day by step {
-    style = if hour == cursor_hour { cursor_heading } else { heading }
+    style = if hour == cursor_hour { cursor_heading } else { muted }
     indent = max(cell_width(frame, hour) - 2, 0) / 2
     frame.put(left_edge(frame, hour) + indent, 0, hour.zero_pad(2), style)
   }
@@ -87,7 +87,7 @@ fn centered(text: Str, width: Int) -> Text {
 }
 
 fn draw_legend(edit frame: Frame, opening_peak: Int, row: Int) {
-  frame.put(left_edge(frame, 0), row, "Most at once ", heading)
+  frame.put(left_edge(frame, 0), row, "Most at once ", muted)
   hottest = heat.hottest_count(opening_peak)
   var shown: Style? = none
   for count in 0..=hottest + 1 {

@@ -7,9 +7,13 @@ import ./dialogs
 import ./grid
 import ./heat
 import ./messages
+import ./styles { caution, muted }
 import ./week { days_per_week, hours_per_day, moment_text }
 
-const muted = Style { dim: true }
+// Below the hour's list, a job's name and its limit wrap. They're cut after this many rows' worth
+// of text, so that a huge one doesn't push the reply off the screen.
+const name_rows = 2
+const limit_rows = 3
 
 // This runs again after every key, so change the state only inside a handler.
 pub fn show(edit app: App) {
@@ -82,9 +86,7 @@ fn header(app: App, is_wide: Bool) {
   unsaved = app.unsaved().size
   ui.row(gap: 2, () => {
     ui.label(app.path.display(), style: Style { bold: true }, width: :fill)
-    if unsaved > 0 {
-      ui.label("{unsaved} unsaved", style: Style { color: :yellow })
-    }
+    if unsaved > 0 { ui.label("{unsaved} unsaved", style: caution) }
 
     if is_wide { ui.label(app.plan.jobs.size.with_noun("job", "jobs")) }
     if is_wide and peak != app.opening_peak { ui.label("Opened at peak {app.opening_peak}") }
@@ -104,11 +106,15 @@ fn with_footer(notices: [Text], panel: fn()) {
   ui.row(height: :fill, () => {
     panel()
 
-    // An overlay goes below the element before it, so the spacer ends one row short of the panel.
+    // A panel has no footer, so this is an overlay, which goes just below the element before it.
+    // This column gives it such an element at the panel's right edge. With no width, the column
+    // takes nothing from the panel, and the overlay is pushed left until it fits on the screen.
     ui.column(width: :fixed(0), () => {
       ui.spacer()
-      style = Style { color: :yellow, bold: true, reverse: true }
+      style = Style { ..caution, bold: true, reverse: true }
       ui.overlay(:below, () => ui.label(" {notices.join(", ")} ", style: style))
+
+      // This takes the column's last row, so the spacer ends just above the panel's border.
       ui.label("")
     })
   })
@@ -116,13 +122,10 @@ fn with_footer(notices: [Text], panel: fn()) {
 
 // This comes before the picked job and the reply, so that long ones can't push it off the screen.
 fn outside_notice(count: Int) {
-  if count > 0 {
-    ui.label(messages.outside_text(count), style: Style { color: :yellow })
-  }
+  if count > 0 { ui.label(messages.outside_text(count), style: caution) }
 }
 
-// The list cuts names short, so this wraps. It still cuts a huge name or limit, to leave room for
-// the reply.
+// The list cuts names short, so this is where a long one can be read.
 fn picked_job(app: App, columns: Size) {
   index = app.picked else return ui.label("No job is picked.", style: muted)
   entry = app.schedule.entries[index]
@@ -131,28 +134,28 @@ fn picked_job(app: App, columns: Size) {
   limit = if entry.limit is :any_time {
     ""
   } else {
-    "  {tui.truncate(entry.limit_text, 3 * columns)}"
+    "  {tui.truncate(entry.limit_text, limit_rows * columns)}"
   }
 
   ui.styled_text([
-    tui.Run { text: "• {tui.truncate(entry.name, 2 * columns)}", style: Style { bold: true } },
-    tui.Run { text: "  {app.timing_text(index)} for {entry.duration_text}{moved}{limit}" },
     tui.Run {
-      text: if app.plan.is_outside[index] { " [outside]" } else { "" },
-      style: Style { color: :yellow },
+      text: "• {tui.truncate(entry.name, name_rows * columns)}",
+      style: Style { bold: true },
     },
+    tui.Run { text: "  {app.timing_text(index)} for {entry.duration_text}{moved}{limit}" },
+    tui.Run { text: if app.plan.is_outside[index] { " [outside]" } else { "" }, style: caution },
   ])
 }
 
 fn show_reply(app: App, columns: Size) {
-  said = messages.for_reply(app, name_width: 2 * columns)
+  said = messages.for_reply(app, name_width: name_rows * columns)
 
   // The reply keeps a row even when there's nothing to say, so that the list doesn't jump.
   if said.is_empty() { ui.label("") }
   for message in said {
     match message {
       :note(text) => ui.text(text)
-      :warning(text) => ui.text(text, style: Style { color: :yellow, bold: true })
+      :warning(text) => ui.text(text, style: Style { ..caution, bold: true })
       :offer(text) => ui.text(text, style: Style { color: :green, bold: true })
       :effect(text) => ui.text(text, style: Style { color: :green })
     }
