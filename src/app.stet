@@ -5,7 +5,8 @@ import ./identity { are_same_job }
 import ./job { Job, Refusal, are_starts_later, fits, may_move }
 import ./layout
 import ./plan { Plan }
-import ./schedule { Entry, Schedule, revision_has_the_moved_jobs }
+import ./schedule { Entry, revision_has_the_moved_jobs }
+import ./schedule_file { SaveFailure, ScheduleFile, Version, has_just_seen_in_file }
 import ./storage
 import ./week { Hour, Minute, TimeOfDay, hours_per_week, minutes_per_day, minutes_per_hour, wrap }
 
@@ -48,31 +49,17 @@ pub type Warning =
   | save_failed(SaveFailure)
   | cannot_read(io.Error)
 
-// With no moves to write, a save still checks the file, and the last two come from that.
-pub type SaveFailure =
-  | would_overwrite
-  | cannot_write(io.Error)
-  | has_changed
-  | cannot_check(io.Error)
-
 fn Reply.is_advice(self) -> Bool { self is :offer(_, _) | :no_offer(_, _) }
 
 pub type Dialog = help | unreadable_lines | quit
-
-// Bytes that were read from the file or written to it, and the shift that each job has in them.
-data FileVersion { contents: Frozen<List<u8>>, shifts: List<Minute> }
 
 // A job's line in the old file, and how far it had been moved from there.
 pub data DroppedMove { entry: Entry, shift: Minute }
 
 pub type App {
-  pub readonly path: Path,
-  pub readonly schedule: Frozen<Schedule>,
+  pub readonly file: ScheduleFile,
   // Its jobs are in the order of the schedule's entries.
   pub readonly plan: Plan,
-  // What the file may hold: the version that was last read or saved, and those of any later saves
-  // that failed but may have replaced it. The schedule itself stays as it was last read.
-  file_versions: List<FileVersion>,
   // Every move that a reload has dropped, in that order.
   pub readonly dropped: Frozen<List<DroppedMove>>,
   pub readonly opening_peak: Int,
@@ -82,18 +69,13 @@ pub type App {
   pub readonly reply: Reply = :nothing,
   pub dialog: Dialog? = none,
 }
-  claim @schedule.has_jobs(@plan.jobs)
-  // Each version is the file that was last read, with just its shifts applied.
-  claim @file_versions.size > 0
-  claim every version in @file_versions {
-    @schedule.is_revision(version.shifts, layout.lines_of(version.contents))
-  }
-  claim every method { identical(@path, old @path) }
-  claim every method except [reload] { identical(@schedule, old @schedule) }
+  claim @file.schedule.has_jobs(@plan.jobs)
+  claim every method { identical(@file.path, old @file.path) }
+  claim every method except [reload] { identical(@file.schedule, old @file.schedule) }
   // A dropped move is never forgotten.
   claim every method { (old @dropped).is_prefix_of(@dropped) }
   claim every method except [reload] { identical(@dropped, old @dropped) }
-  claim every method except [save, reload] { @file_versions == old @file_versions }
+  claim every method except [save, reload] { @file.versions == old @file.versions }
   claim if @picked is some(index) { index < @plan.jobs.size }
   // An offer is always for the picked job, and for the week as it is now.
   claim if @reply is :offer(index, suggestion) {
@@ -111,25 +93,16 @@ pub type App {
 
 // The cursor starts on the worst pileup.
 pub fn App.new(take path: Path, contents: [u8]) -> App {
-  claim result.path == old path and layout.describes(contents, result.plan.jobs)
-  claim result.schedule.lines == layout.lines_of(contents)
-  claim result.file_versions.size == 1 and result.file_versions[0].contents == contents
+  claim result.file.path == old path and result.file.is_freshly_read(contents)
+  claim layout.describes(contents, result.plan.jobs)
   claim result.plan.is_unmoved() and result.picked is none and result.dropped.is_empty()
-  claim every shift in result.file_versions[0].shifts { shift == 0 }
 
-  schedule = Schedule.parse(contents)
-  plan = Plan.new(schedule.jobs())
-  proof revision_has_the_moved_jobs(
-    schedule,
-    plan.jobs,
-    plan.jobs.map(each => each.shift),
-    contents,
-  )
+  file = ScheduleFile.new(path, contents)
+  plan = Plan.new(file.schedule.jobs())
+  proof revision_has_the_moved_jobs(file.schedule, plan.jobs, file.versions[0].shifts, contents)
   App {
-    path,
+    file,
     reply: :opened,
-    schedule: Frozen.of(schedule),
-    file_versions: [FileVersion { contents: Frozen.of(copy contents), shifts: plan.shifts() }],
     dropped: Frozen.of([]),
     opening_peak: plan.peak(),
     cursor: plan.peak_minute() / minutes_per_hour,
@@ -188,134 +161,38 @@ pub fn App.perform(edit self, command: Command) {
   }
 }
 
-// The jobs whose time the file isn't known to have.
 pub fn App.unsaved(self) -> List<Size> {
   claim every index in result { index < @plan.jobs.size }
   claim every index, each in @plan.jobs {
-    result.has(index) == any version in @file_versions { version.shifts[index] != each.shift }
+    result.has(index) == any version in @file.versions { version.shifts[index] != each.shift }
   }
 
-  // A job counts as saved only if the file's text gives it the runs that it has here.
-  claim every version in @file_versions {
-    every index, each in @plan.jobs {
-      result.has(index) or layout.has_job(version.contents, index, each)
-    }
-  } by {
-    revision_has_the_moved_jobs(@schedule, @plan.jobs, version.shifts, version.contents)
-  }
-
-  var indexes = List<Size>()
-  for index, each in @plan.jobs {
-    if @file_versions.any(version => version.shifts[index] != each.shift) { indexes.push(index) }
-  }
-
-  indexes
+  @file.unsaved(@plan.jobs)
 }
 
 pub fn App.save(edit self) {
-  spec current = (old @plan).jobs.map(each => each.shift)
-
-  // What's written has this week, and differs from the file that was last read only in the moved
-  // times.
-  claim before storage.save(path, _, written) {
-    path == old @path
-      and layout.describes(written, old @plan.jobs)
-      and (old @schedule).is_revision(current, layout.lines_of(written))
+  // It saves this week to this file, and keeps what that shows about the file.
+  claim before ScheduleFile.save(file, jobs) {
+    identical(file, old @file) and jobs == old @plan.jobs
   }
 
-  // It may only replace what this program has read or written.
-  claim before storage.save(_, replaceable, _) {
-    every contents in replaceable {
-      any version in old @file_versions { version.contents == contents }
-    }
-  }
-
-  // It writes exactly when something is unsaved.
-  claim (storage.save called) == any version in old @file_versions { version.shifts != current }
-
-  // The earlier versions are forgotten only if that succeeds.
-  claim if storage.save returned _ {
-    @file_versions.size == 1
-      and (any storage.save(_, _, written) returned _ { written == @file_versions[0].contents })
-      and @file_versions[0].shifts == current
-  }
-
-  claim storage.save returned _ or (old @file_versions).is_prefix_of(@file_versions)
-
-  // After an error from the disk, the new version is remembered too, unless the file is seen not to
-  // have it.
-  claim if storage.save failed io.Error and not storage.may_hold returned false {
-    any version in @file_versions { version.shifts == current }
-  }
-
-  claim before storage.may_hold(path, contents) {
-    storage.save(path: path, revised: contents) called
-  }
-
-  // Nothing else is ever taken to be the file.
-  claim every version in @file_versions {
-    (old @file_versions).has(version) or storage.save(revised: version.contents) called
-  }
+  claim @file.is_after_save(old @file, old @plan.jobs)
 
   // It warns unless it has just written this week to the file, or just read this week from it.
-  claim @reply is :warning(_)
-    or storage.save returned _
-    or any storage.read_again(from) returned found {
-      from == old @path and layout.describes(found, old @plan.jobs)
-    }
-
+  claim @reply is :warning(_) or has_just_seen_in_file(old @file.path, old @plan.jobs)
   claim @plan == old @plan and not @reply.is_advice()
 
-  unsaved = @unsaved()
-  if unsaved.is_empty() { return @check_file() }
-
-  prove unsaved.has(unsaved[0])
-
-  shifts = @plan.shifts()
-  revised = FileVersion { contents: Frozen.of(@schedule.revised(shifts)), shifts }
-  proof revision_has_the_moved_jobs(@schedule, @plan.jobs, revised.shifts, revised.contents)
-  storage.save(
-    @path,
-    @file_versions.map(version => copy version.contents[..]),
-    revised.contents,
-  ) catch e {
-    @reply = :warning(:save_failed(match e {
-      storage.ChangedByOthers(_) => :would_overwrite
-      io.Error(error) => :cannot_write(error)
-    }))
-
-    if e is io.Error(_) and storage.may_hold(@path, revised.contents) {
-      @file_versions.push_unique(revised)
-    }
-
+  job_count = @file.save(@plan.jobs) catch failure {
+    @reply = :warning(:save_failed(failure))
     return
   }
 
-  @file_versions = [revised]
-  @reply = :note(:saved(unsaved.size))
-}
-
-// Something else may have changed the file since it was last read or saved.
-fn App.check_file(edit self) {
-  found = storage.read_again(@path) catch e {
-    @reply = :warning(:save_failed(:cannot_check(e)))
-    return
-  }
-
-  @reply = if @is_unchanged(found) {
-    :note(:nothing_to_save)
-  } else {
-    :warning(:save_failed(:has_changed))
-  }
-}
-
-fn App.is_unchanged(self, found: [u8]) -> Bool {
-  @file_versions.any(version => version.contents[..] == found)
+  @reply = :note(if job_count == 0 { :nothing_to_save } else { :saved(job_count) })
 }
 
 // Whether the job at `now` is the one that `earlier` had at `was`, and has its unsaved move.
 spec fn App.has_move_of(self, now: Int, earlier: App, was: Int) -> Bool {
-  are_same_job(earlier.schedule.entries, was, @schedule.entries, now)
+  are_same_job(earlier.file.schedule.entries, was, @file.schedule.entries, now)
     and earlier.is_unsaved_move(was, @plan.jobs[now].starts, @plan.jobs[now].shift)
 }
 
@@ -323,7 +200,7 @@ spec fn App.has_move_of(self, now: Int, earlier: App, was: Int) -> Bool {
 // measured from a version of the file, or is nothing if the line has all of the move.
 spec fn App.is_unsaved_move(self, index: Int, starts: [Minute], later_by: Minute) -> Bool {
   moved = @plan.jobs.get(index) else return false
-  (any version in @file_versions { later_by == wrap(moved.shift - version.shifts[index]) })
+  (any version in @file.versions { later_by == wrap(moved.shift - version.shifts[index]) })
     or (later_by == 0 and are_starts_later(moved.starts, starts, moved.shift))
 }
 
@@ -338,9 +215,9 @@ spec fn App.is_doubled_move(
 ) -> Bool {
   opaque
   moved = @plan.jobs.get(index) else return false
-  entry = @schedule.entries.get(index) else return false
+  entry = @file.schedule.entries.get(index) else return false
   has_moved_runs = are_starts_later(moved.starts, starts, moved.shift)
-  has_saved_runs = any version in @file_versions {
+  has_saved_runs = any version in @file.versions {
     version.shifts.get(index) is some(shift) and are_starts_later(moved.starts, starts, shift)
   }
 
@@ -352,10 +229,10 @@ spec fn App.is_doubled_move(
 spec fn App.has_no_doubled_move_of(self, earlier: App) -> Bool {
   every was in 0..earlier.plan.jobs.size {
     every now, each in @plan.jobs {
-      if are_same_job(earlier.schedule.entries, was, @schedule.entries, now) {
+      if are_same_job(earlier.file.schedule.entries, was, @file.schedule.entries, now) {
         not earlier.is_doubled_move(
           was,
-          @schedule.entries[now].timing.first,
+          @file.schedule.entries[now].timing.first,
           each.starts,
           each.shift,
         )
@@ -378,7 +255,7 @@ spec fn App.has_only_moves_of(self, earlier: App) -> Bool {
 spec fn App.has_all_possible_moves_of(self, earlier: App) -> Bool {
   every was in 0..earlier.plan.jobs.size {
     every now, each in @plan.jobs {
-      if are_same_job(earlier.schedule.entries, was, @schedule.entries, now) {
+      if are_same_job(earlier.file.schedule.entries, was, @file.schedule.entries, now) {
         @has_move_of(now, earlier, was) or any later_by: Minute {
           earlier.is_unsaved_move(was, each.starts, later_by) and not may_move(each, later_by)
         }
@@ -392,13 +269,13 @@ spec fn App.has_all_possible_moves_of(self, earlier: App) -> Bool {
 spec fn App.reports_lost_moves_of(self, earlier: App, dropped: [DroppedMove]) -> Bool {
   :reloaded(_, names) = @reply else return false
   names == dropped.map(each => each.entry.name) and every was, each in earlier.plan.jobs {
-    (every version in earlier.file_versions { version.shifts[was] == each.shift })
+    (every version in earlier.file.versions { version.shifts[was] == each.shift })
       or (any now in 0..@plan.jobs.size { @has_move_of(now, earlier, was) })
-      or dropped.has(DroppedMove { entry: earlier.schedule.entries[was], shift: each.shift })
+      or dropped.has(DroppedMove { entry: earlier.file.schedule.entries[was], shift: each.shift })
   }
 }
 
-spec fn found_a_change(known: [FileVersion]) -> Bool {
+spec fn found_a_change(known: [Version]) -> Bool {
   any storage.read_again(_) returned found {
     every version in known { version.contents != found }
   }
@@ -408,22 +285,20 @@ spec fn found_a_change(known: [FileVersion]) -> Bool {
 pub fn App.reload(edit self) {
   claim never uses files except [files.read]
   claim storage.read_again called
-  claim before storage.read_again(path) { path == old @path }
+  claim before storage.read_again(path) { path == old @file.path }
   claim before App.new(path, contents) {
     last storage.read_again(from) returned found and from == path and found == contents
   }
 
   // If the file can't be read or hasn't changed, only the reply changes.
-  claim found_a_change(old @file_versions) or identical(self, App { ..old self, reply: @reply })
+  claim found_a_change(old @file.versions) or identical(self, App { ..old self, reply: @reply })
 
   // Otherwise the text that was read is the only version, and a job with no shift has its times.
-  claim if found_a_change(old @file_versions) {
-    @file_versions.size == 1
-      and (any storage.read_again(_) returned found { found == @file_versions[0].contents })
-      and every shift in @file_versions[0].shifts { shift == 0 }
+  claim if found_a_change(old @file.versions) {
+    any storage.read_again(_) returned found { @file.is_freshly_read(found) }
   }
 
-  claim if found_a_change(old @file_versions) {
+  claim if found_a_change(old @file.versions) {
     @has_only_moves_of(old self)
       and @has_all_possible_moves_of(old self)
       and @has_no_doubled_move_of(old self)
@@ -433,17 +308,17 @@ pub fn App.reload(edit self) {
       and @picked is none
   }
 
-  contents = storage.read_again(@path) catch e {
+  contents = storage.read_again(@file.path) catch e {
     @reply = :warning(:cannot_read(e))
     return
   }
 
-  if @is_unchanged(contents) {
+  if @file.is_unchanged(contents) {
     @reply = :note(:file_unchanged)
     return
   }
 
-  var fresh = App.new(@path, contents)
+  var fresh = App.new(@file.path, contents)
   fresh.cursor = @cursor
   dropped = fresh.repeat_moves_of(self)
   fresh.dropped = Frozen.of(@dropped[..] + dropped)
@@ -459,20 +334,20 @@ fn App.repeat_moves_of(edit self, earlier: App) -> List<DroppedMove> {
   claim @reports_lost_moves_of(earlier, result)
   claim @plan.has_a_step_for_each_moved_job()
 
-  old_indexes = identity.counterparts(@schedule.entries, earlier.schedule.entries)
+  old_indexes = identity.counterparts(@file.schedule.entries, earlier.file.schedule.entries)
   amounts: List<Minute> = List.filled_by(old_indexes.size, now => {
     was = old_indexes[now] else return 0
-    earlier.unsaved_move(was, @schedule.entries[now].timing.first, @plan.jobs[now].starts)
+    earlier.unsaved_move(was, @file.schedule.entries[now].timing.first, @plan.jobs[now].starts)
   })
 
   @plan.move_each(amounts)
 
-  new_indexes = identity.counterparts(earlier.schedule.entries, @schedule.entries)
+  new_indexes = identity.counterparts(earlier.file.schedule.entries, @file.schedule.entries)
   unsaved = earlier.unsaved()
   dropped = unsaved
     .filter(was => not (new_indexes[was] is some(now) and @plan.jobs[now].shift == amounts[now]))
     .map(was => DroppedMove {
-      entry: earlier.schedule.entries[was],
+      entry: earlier.file.schedule.entries[was],
       shift: earlier.plan.jobs[was].shift,
     })
 
@@ -488,29 +363,29 @@ fn App.unsaved_move(self, index: Size, first: TimeOfDay, starts: [Minute]) -> Mi
   claim not @is_doubled_move(index, first, starts, result)
 
   moved = @plan.jobs[index]
-  shifts = @file_versions.map(version => version.shifts[index]) + [moved.shift]
+  shifts = @file.versions.map(version => version.shifts[index]) + [moved.shift]
 
   // Most jobs haven't moved, and comparing runs is slow.
   if shifts.all(shift => shift == moved.shift) { return 0 }
 
   // `daily 00:00/1h` has the same runs an hour later, so the first start settles a tie.
   matching = shifts.filter(shift => moved.would_start_at(starts, shift))
-  old_first = @schedule.entries[index].timing.first
+  old_first = @file.schedule.entries[index].timing.first
   in_line = matching.last_where(shift => (old_first + shift) % minutes_per_day == first)
     else matching.first()
     else shifts[0]
   prove matching.is_empty() or matching.has(in_line)
   prove shifts.has(in_line)
   prove shifts.has(moved.shift)
-    and every version in @file_versions { shifts.has(version.shifts[index]) }
-  prove in_line == moved.shift or any version in @file_versions { version.shifts[index] == in_line }
+    and every version in @file.versions { shifts.has(version.shifts[index]) }
+  prove in_line == moved.shift or any version in @file.versions { version.shifts[index] == in_line }
   prove wrap(moved.shift - wrap(moved.shift - in_line)) == in_line
   wrap(moved.shift - in_line)
 }
 
 // The job's days and start as a save would write them, if it were `later_by` later than it is now.
 pub fn App.timing_text(self, index: Size, later_by: Minute = 0) -> Text {
-  timing = @schedule.entries[index].timing
+  timing = @file.schedule.entries[index].timing
   shift = wrap(@plan.jobs[index].shift + later_by)
   (days, start) = timing.words_after(shift)
   "{days} {start}"

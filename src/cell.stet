@@ -71,7 +71,7 @@ fn draw_jobs(edit frame: Frame, app: App, listed: [Size], timeline: Timeline) {
 }
 
 fn draw_job(edit frame: Frame, app: App, index: Size, row: Int, timeline: Timeline) {
-  entry = app.schedule.entries[index]
+  entry = app.file.schedule.entries[index]
   job = app.plan.jobs[index]
   has_room_for_runs = timeline.left >= run_columns + 14
   name_end = if has_room_for_runs { timeline.left - run_columns } else { timeline.left }

@@ -44,14 +44,14 @@ fn help(edit app: App) {
 }
 
 fn unreadable_lines(edit app: App) {
-  unreadable = copy app.schedule.unreadable
+  unreadable = copy app.file.schedule.unreadable
   ui.dialog("unreadable", "Lines that can't be read", width: :percent(90), () => {
     if unreadable.is_empty() {
       ui.label("Every line was read.")
     } else {
       ui.scroll_list("lines", unreadable.size, height: :fixed(min(unreadable.size * 2, 12)), at => {
         Unreadable { line, problem } = unreadable[at]
-        ui.label("{line + 1}: {app.schedule.lines[line].trim().utf8_lossy()}")
+        ui.label("{line + 1}: {app.file.schedule.lines[line].trim().utf8_lossy()}")
         ui.label("  {problem.message}", style: caution)
       })
 

@@ -10,6 +10,7 @@ import extra/term_ui as ui
 import ./app { App }
 import ./layout
 import ./schedule { Entry }
+import ./schedule_file { ScheduleFile }
 import ./storage
 import ./view
 import ./week { Minute }
@@ -24,14 +25,15 @@ claim before App.new(path, contents) {
 claim before run_on_screen(app) {
   storage.read_again never called
     and last io.read(from, _) returned found
-    and from == app.path
-    and app.schedule.lines == layout.lines_of(found)
+    and from == app.file.path
+    and app.file.schedule.lines == layout.lines_of(found)
     and layout.describes(found, app.plan.jobs)
 }
 
-// Nothing but App.save writes a file, and it does so only through storage.save.
+// Nothing but App.save writes a file, and it does so only by way of these functions.
 claim never uses files except [files.read, storage.save]
-claim never uses storage.save except [App.save]
+claim never uses storage.save except [ScheduleFile.save]
+claim never uses ScheduleFile.save except [App.save]
 
 // Shows a week of recurring jobs as a heat grid, and lets you move them to flatten the pileups.
 // Each line of FILE is DAYS START DURATION NAME, as in: mon-fri 02:00 45m backup
@@ -73,7 +75,7 @@ fn list_lost_moves(app: App) {
   }
 
   for index in app.unsaved() {
-    entry = app.schedule.entries[index]
+    entry = app.file.schedule.entries[index]
     line = moved_line(entry, app.plan.jobs[index].shift)
     Log.line("heatgrid: not saved: line {entry.line + 1}: {line}")
   }

@@ -306,7 +306,7 @@ const sample: [u8] = embed "../sample.jobs"
 test "the sample has limits, which its jobs fit, and its backup is offered a time at night" {
   var app = App.new("jobs", sample)
   expect app.plan.jobs.count(job => job.limit is not :any_time) == 5
-  expect app.plan.outside_count() == 0 and app.schedule.unreadable.size == 1
+  expect app.plan.outside_count() == 0 and app.file.schedule.unreadable.size == 1
 
   app.perform(:pick_next)
   app.perform(:suggest)

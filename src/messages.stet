@@ -12,12 +12,15 @@ pub type Message = note(Text) | warning(Text) | offer(Text) | effect(Text)
 pub fn for_reply(app: App, name_width: Size) -> List<Message> {
   match app.reply {
     :nothing => []
-    :opened => about_file(app.schedule)
+    :opened => about_file(app.file.schedule)
     :note(note) => [:note(note_text(app, note))]
     :warning(warning) => [:warning(warning_text(warning))]
     :offer(index, suggestion) => about_offer(app, index, suggestion)
-    :no_offer(index, obstacle) => [:note(obstacle_text(obstacle, app.schedule.entries[index].name))]
-    :reloaded(kept, dropped) => [about_moves(kept, dropped, name_width)] + about_file(app.schedule)
+    :no_offer(index, obstacle) => [
+      :note(obstacle_text(obstacle, app.file.schedule.entries[index].name)),
+    ]
+    :reloaded(kept, dropped) =>
+      [about_moves(kept, dropped, name_width)] + about_file(app.file.schedule)
   }
 }
 
@@ -25,7 +28,7 @@ pub fn for_reply(app: App, name_width: Size) -> List<Message> {
 // which the next key can replace before it's drawn.
 pub fn left_out_counts(app: App) -> List<Text> {
   var counts = List<Text>()
-  unreadable = app.schedule.unreadable.size
+  unreadable = app.file.schedule.unreadable.size
   if unreadable > 0 {
     counts.push(unreadable.with_noun("unreadable line", "unreadable lines"))
   }
@@ -66,7 +69,7 @@ fn about_moves(kept: Size, dropped: [Text], name_width: Size) -> Message {
 fn note_text(app: App, note: Note) -> Text {
   match note {
     :undone(index) =>
-      "Undone: {app.schedule.entries[index].name} is back at {app.timing_text(index)}."
+      "Undone: {app.file.schedule.entries[index].name} is back at {app.timing_text(index)}."
     :no_job_outside => "No job is outside its windows."
     :saved(count) => "Saved the new times of {count.with_noun("job", "jobs")}."
     :nothing_to_save => "There's nothing to save."

@@ -85,7 +85,7 @@ fn header(app: App, is_wide: Bool) {
   peak = app.plan.peak()
   unsaved = app.unsaved().size
   ui.row(gap: 2, () => {
-    ui.label(app.path.display(), style: Style { bold: true }, width: :fill)
+    ui.label(app.file.path.display(), style: Style { bold: true }, width: :fill)
     if unsaved > 0 { ui.label("{unsaved} unsaved", style: caution) }
 
     if is_wide { ui.label(app.plan.jobs.size.with_noun("job", "jobs")) }
@@ -128,7 +128,7 @@ fn outside_notice(count: Int) {
 // The list cuts names short, so this is where a long one can be read.
 fn picked_job(app: App, columns: Size) {
   index = app.picked else return ui.label("No job is picked.", style: muted)
-  entry = app.schedule.entries[index]
+  entry = app.file.schedule.entries[index]
   shift = app.plan.jobs[index].shift
   moved = if shift == 0 { "" } else { " ({week.shift_text(shift)})" }
   limit = if entry.limit is :any_time {
