@@ -1,14 +1,15 @@
 // The state of the interface, and what the user can do to it. It knows nothing about the screen.
 import io
 import ./advice { Obstacle, Suggestion }
-import ./identity { are_same_job }
-import ./job { Job, Refusal, are_starts_later, fits, may_move }
+import ./carry_over { DroppedMove, carry_moves }
+import ./job { Refusal, fits, may_move }
 import ./layout
 import ./plan { Plan }
-import ./schedule { Entry, revision_has_the_moved_jobs }
+import ./reload_rules { Reload }
+import ./schedule { revision_has_the_moved_jobs }
 import ./schedule_file { SaveFailure, ScheduleFile, Version, has_just_seen_in_file }
 import ./storage
-import ./week { Hour, Minute, TimeOfDay, hours_per_week, minutes_per_day, minutes_per_hour, wrap }
+import ./week { Hour, Minute, hours_per_week, minutes_per_hour, wrap }
 
 pub type Command =
   | look(hours: Int)
@@ -30,8 +31,8 @@ pub type Reply =
   | warning(Warning)
   | offer(index: Size, Suggestion)
   | no_offer(index: Size, Obstacle)
-  // The dropped jobs' names are in the old file's order.
-  | reloaded(kept: Size, dropped: List<Text>)
+  // The moves that it dropped are the last of the app's.
+  | reloaded(kept_count: Size, dropped_count: Size)
 
 pub type Note =
   | undone(index: Size)
@@ -53,14 +54,11 @@ fn Reply.is_advice(self) -> Bool { self is :offer(_, _) | :no_offer(_, _) }
 
 pub type Dialog = help | unreadable_lines | quit
 
-// A job's line in the old file, and how far it had been moved from there.
-pub data DroppedMove { entry: Entry, shift: Minute }
-
 pub type App {
   pub readonly file: ScheduleFile,
   // Its jobs are in the order of the schedule's entries.
   pub readonly plan: Plan,
-  // Every move that a reload has dropped, in that order.
+  // Every move that a reload has dropped. Those of one reload are in the old file's order.
   pub readonly dropped: Frozen<List<DroppedMove>>,
   pub readonly opening_peak: Int,
   pub readonly cursor: Hour,
@@ -161,6 +159,7 @@ pub fn App.perform(edit self, command: Command) {
   }
 }
 
+// The positions of the jobs that have an unsaved move.
 pub fn App.unsaved(self) -> List<Size> {
   claim every index in result { index < @plan.jobs.size }
   claim every index, each in @plan.jobs {
@@ -190,91 +189,7 @@ pub fn App.save(edit self) {
   @reply = :note(if job_count == 0 { :nothing_to_save } else { :saved(job_count) })
 }
 
-// Whether the job at `now` is the one that `earlier` had at `was`, and has its unsaved move.
-spec fn App.has_move_of(self, now: Int, earlier: App, was: Int) -> Bool {
-  are_same_job(earlier.file.schedule.entries, was, @file.schedule.entries, now)
-    and earlier.is_unsaved_move(was, @plan.jobs[now].starts, @plan.jobs[now].shift)
-}
-
-// Whether `later_by` is what's left of the job's move, if its new line has these starts. It's
-// measured from a version of the file, or is nothing if the line has all of the move.
-spec fn App.is_unsaved_move(self, index: Int, starts: [Minute], later_by: Minute) -> Bool {
-  moved = @plan.jobs.get(index) else return false
-  (any version in @file.versions { later_by == wrap(moved.shift - version.shifts[index]) })
-    or (later_by == 0 and are_starts_later(moved.starts, starts, moved.shift))
-}
-
-// Whether this would move a job whose new line already has its moved times. Or else its line has
-// the runs that it had here or in some version of the file, and this would take them elsewhere.
-spec fn App.is_doubled_move(
-  self,
-  index: Int,
-  first: Int,
-  starts: [Minute],
-  later_by: Minute,
-) -> Bool {
-  opaque
-  moved = @plan.jobs.get(index) else return false
-  entry = @file.schedule.entries.get(index) else return false
-  has_moved_runs = are_starts_later(moved.starts, starts, moved.shift)
-  has_saved_runs = any version in @file.versions {
-    version.shifts.get(index) is some(shift) and are_starts_later(moved.starts, starts, shift)
-  }
-
-  is_there = has_moved_runs and first == (entry.timing.first + moved.shift) % 1440
-  gets_there = are_starts_later(moved.starts, starts, wrap(moved.shift - later_by))
-  later_by != 0 and (is_there or ((has_moved_runs or has_saved_runs) and not gets_there))
-}
-
-spec fn App.has_no_doubled_move_of(self, earlier: App) -> Bool {
-  every was in 0..earlier.plan.jobs.size {
-    every now, each in @plan.jobs {
-      if are_same_job(earlier.file.schedule.entries, was, @file.schedule.entries, now) {
-        not earlier.is_doubled_move(
-          was,
-          @file.schedule.entries[now].timing.first,
-          each.starts,
-          each.shift,
-        )
-      }
-    }
-  }
-}
-
-// Whether each job that has moved repeats its own unsaved move, and its limit allowed that.
-spec fn App.has_only_moves_of(self, earlier: App) -> Bool {
-  every now, each in @plan.jobs {
-    each.shift == 0
-      or (may_move(Job { ..each, shift: 0 }, each.shift)
-        and any was in 0..earlier.plan.jobs.size { @has_move_of(now, earlier, was) })
-  }
-}
-
-// Whether each job that's still known by its name has its unsaved move, unless its limit refused
-// it.
-spec fn App.has_all_possible_moves_of(self, earlier: App) -> Bool {
-  every was in 0..earlier.plan.jobs.size {
-    every now, each in @plan.jobs {
-      if are_same_job(earlier.file.schedule.entries, was, @file.schedule.entries, now) {
-        @has_move_of(now, earlier, was) or any later_by: Minute {
-          earlier.is_unsaved_move(was, each.starts, later_by) and not may_move(each, later_by)
-        }
-      }
-    }
-  }
-}
-
-// Whether `dropped` has each job that was unsaved and doesn't have its move here, and the reply
-// names just those in `dropped`.
-spec fn App.reports_lost_moves_of(self, earlier: App, dropped: [DroppedMove]) -> Bool {
-  :reloaded(_, names) = @reply else return false
-  names == dropped.map(each => each.entry.name) and every was, each in earlier.plan.jobs {
-    (every version in earlier.file.versions { version.shifts[was] == each.shift })
-      or (any now in 0..@plan.jobs.size { @has_move_of(now, earlier, was) })
-      or dropped.has(DroppedMove { entry: earlier.file.schedule.entries[was], shift: each.shift })
-  }
-}
-
+// Whether the call has read the file, and found none of these versions.
 spec fn found_a_change(known: [Version]) -> Bool {
   any storage.read_again(_) returned found {
     every version in known { version.contents != found }
@@ -298,14 +213,24 @@ pub fn App.reload(edit self) {
     any storage.read_again(_) returned found { @file.is_freshly_read(found) }
   }
 
+  // The unsaved moves are carried over by the rules, and each one that's dropped is recorded.
   claim if found_a_change(old @file.versions) {
-    @has_only_moves_of(old self)
-      and @has_all_possible_moves_of(old self)
-      and @has_no_doubled_move_of(old self)
-      and @reports_lost_moves_of(old self, @dropped[(old @dropped).size..])
-      and @plan.has_a_step_for_each_moved_job()
-      and @cursor == old @cursor
-      and @picked is none
+    Reload {
+      old_file: old @file,
+      old_jobs: old @plan.jobs,
+      new_entries: @file.schedule.entries,
+      new_jobs: @plan.jobs,
+    }.follows_the_rules(@dropped[(old @dropped).size..])
+  }
+
+  // The reply is about just the moves that were dropped this time.
+  claim if found_a_change(old @file.versions) {
+    @reply is :reloaded(_, dropped_count) and dropped_count == @dropped.size - (old @dropped).size
+  }
+
+  // Each move is one step to undo, the cursor stays where it was, and no job is picked.
+  claim if found_a_change(old @file.versions) {
+    @plan.has_a_step_for_each_moved_job() and @cursor == old @cursor and @picked is none
   }
 
   contents = storage.read_again(@file.path) catch e {
@@ -319,68 +244,11 @@ pub fn App.reload(edit self) {
   }
 
   var fresh = App.new(@file.path, contents)
-  fresh.cursor = @cursor
-  dropped = fresh.repeat_moves_of(self)
+  dropped = carry_moves(@file, @plan.jobs, fresh.file.schedule.entries, edit fresh.plan)
   fresh.dropped = Frozen.of(@dropped[..] + dropped)
+  fresh.reply = :reloaded(@unsaved().size - dropped.size, dropped.size)
+  fresh.cursor = @cursor
   self = fresh
-}
-
-// Makes here each unsaved move of `earlier` that can be made, and returns the rest.
-fn App.repeat_moves_of(edit self, earlier: App) -> List<DroppedMove> {
-  proved require @plan.is_unmoved()
-  claim @has_only_moves_of(earlier)
-  claim @has_all_possible_moves_of(earlier)
-  claim @has_no_doubled_move_of(earlier)
-  claim @reports_lost_moves_of(earlier, result)
-  claim @plan.has_a_step_for_each_moved_job()
-
-  old_indexes = identity.counterparts(@file.schedule.entries, earlier.file.schedule.entries)
-  amounts: List<Minute> = List.filled_by(old_indexes.size, now => {
-    was = old_indexes[now] else return 0
-    earlier.unsaved_move(was, @file.schedule.entries[now].timing.first, @plan.jobs[now].starts)
-  })
-
-  @plan.move_each(amounts)
-
-  new_indexes = identity.counterparts(earlier.file.schedule.entries, @file.schedule.entries)
-  unsaved = earlier.unsaved()
-  dropped = unsaved
-    .filter(was => not (new_indexes[was] is some(now) and @plan.jobs[now].shift == amounts[now]))
-    .map(was => DroppedMove {
-      entry: earlier.file.schedule.entries[was],
-      shift: earlier.plan.jobs[was].shift,
-    })
-
-  @reply = :reloaded(unsaved.size - dropped.size, dropped.map(each => each.entry.name))
-  dropped
-}
-
-// How much of the job's move is left to make, if its new line has this first start and these runs.
-// The line may have all of the move, or the part that a failed save wrote. Any other has none of
-// it.
-fn App.unsaved_move(self, index: Size, first: TimeOfDay, starts: [Minute]) -> Minute {
-  claim @is_unsaved_move(index, starts, result)
-  claim not @is_doubled_move(index, first, starts, result)
-
-  moved = @plan.jobs[index]
-  shifts = @file.versions.map(version => version.shifts[index]) + [moved.shift]
-
-  // Most jobs haven't moved, and comparing runs is slow.
-  if shifts.all(shift => shift == moved.shift) { return 0 }
-
-  // `daily 00:00/1h` has the same runs an hour later, so the first start settles a tie.
-  matching = shifts.filter(shift => moved.would_start_at(starts, shift))
-  old_first = @file.schedule.entries[index].timing.first
-  in_line = matching.last_where(shift => (old_first + shift) % minutes_per_day == first)
-    else matching.first()
-    else shifts[0]
-  prove matching.is_empty() or matching.has(in_line)
-  prove shifts.has(in_line)
-  prove shifts.has(moved.shift)
-    and every version in @file.versions { shifts.has(version.shifts[index]) }
-  prove in_line == moved.shift or any version in @file.versions { version.shifts[index] == in_line }
-  prove wrap(moved.shift - wrap(moved.shift - in_line)) == in_line
-  wrap(moved.shift - in_line)
 }
 
 // The job's days and start as a save would write them, if it were `later_by` later than it is now.

@@ -92,9 +92,7 @@ test "r doesn't make a move twice, or lose a later one, whether or not a failed 
   app.perform(command)
   Fs.files["jobs"].extend("# theirs")
   app.reload()
-  expect app.timing_text(0) == "daily {time}"
-    and app.reply is :reloaded(_, dropped)
-    and dropped.is_empty()
+  expect app.timing_text(0) == "daily {time}" and app.reply is :reloaded(_, 0)
 
   expected = "daily {time} 30m backup\n# theirs"
   expect app.unsaved().is_empty() == (Fs.files["jobs"] == expected)
@@ -126,7 +124,7 @@ test "after a save that couldn't even look at the file, r makes the whole move f
   Fs.denied = []
   write_file(backup.replace("02:00", "04:00"))
   app.reload()
-  expect app.reply == :reloaded(1, []) and app.timing_text(0) == "daily 04:05"
+  expect app.reply == :reloaded(1, 0) and app.timing_text(0) == "daily 04:05"
 }
 
 type FaultStep = Int where 0 <= it < 8

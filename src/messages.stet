@@ -2,6 +2,7 @@
 import extra/tui
 import ./advice { Obstacle, Suggestion }
 import ./app { App, Note, Warning }
+import ./carry_over { DroppedMove }
 import ./schedule { Schedule }
 import ./week { minutes_text, moment_text, shift_text }
 
@@ -19,8 +20,10 @@ pub fn for_reply(app: App, name_width: Size) -> List<Message> {
     :no_offer(index, obstacle) => [
       :note(obstacle_text(obstacle, app.file.schedule.entries[index].name)),
     ]
-    :reloaded(kept, dropped) =>
-      [about_moves(kept, dropped, name_width)] + about_file(app.file.schedule)
+    :reloaded(kept_count, dropped_count) => {
+      dropped = app.dropped.last_items(dropped_count)
+      [about_moves(kept_count, dropped, name_width)] + about_file(app.file.schedule)
+    }
   }
 }
 
@@ -60,10 +63,11 @@ fn about_file(schedule: Schedule) -> List<Message> {
   }
 }
 
-fn about_moves(kept: Size, dropped: [Text], name_width: Size) -> Message {
-  counts = "Read the file again: {kept.with_noun("move", "moves")} kept, {dropped.size.with_commas()} dropped."
+fn about_moves(kept_count: Size, dropped: [DroppedMove], name_width: Size) -> Message {
+  kept = kept_count.with_noun("move", "moves")
+  counts = "Read the file again: {kept} kept, {dropped.size.with_commas()} dropped."
   first = dropped.first() else return :note(counts)
-  :warning("{counts} First dropped: {tui.truncate(first, name_width)}")
+  :warning("{counts} First dropped: {tui.truncate(first.entry.name, name_width)}")
 }
 
 fn note_text(app: App, note: Note) -> Text {

@@ -37,8 +37,6 @@ pub fn Plan.new(take jobs: List<Job>) -> Plan {
   Plan { jobs, load, is_outside }
 }
 
-pub fn Plan.shifts(self) -> List<Minute> { @jobs.map(each => each.shift) }
-
 pub fn Plan.outside_count(self) -> Int {
   claim result == @jobs.count(each => not fits(each))
 

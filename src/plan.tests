@@ -27,7 +27,8 @@ test "each job is moved by its own amount if its limit allows, and undone from t
   unmoved = Plan.new([free, free, Job { ..free, limit: :fixed }, fitting, fitting, outside])
   var plan = copy unmoved
   plan.move_each([10079, 0, 5, 5, 6, 6])
-  expect plan.shifts() == [10079, 0, 0, 5, 0, 6] and plan.load == plain_load(plan.jobs)
+  expect plan.jobs.map(each => each.shift) == [10079, 0, 0, 5, 0, 6]
+  expect plan.load == plain_load(plan.jobs)
   expect plan.undo() == 5 and plan.undo() == 3 and plan.undo() == 0 and plan == unmoved
 }
 
