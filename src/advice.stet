@@ -32,12 +32,12 @@ spec fn load_if_moved(jobs: [Job], index: Size, later_by: Minute, minute: Minute
   load_at(jobs.with_item_at(index, jobs[index].moved(later_by)), minute)
 }
 
-spec fn stays_within(jobs: [Job], index: Size, later_by: Minute, limit: Int) -> Bool {
-  every minute in 0..minutes_per_week { load_if_moved(jobs, index, later_by, minute) <= limit }
+spec fn stays_within(jobs: [Job], index: Size, later_by: Minute, peak: Int) -> Bool {
+  every minute in 0..minutes_per_week { load_if_moved(jobs, index, later_by, minute) <= peak }
 }
 
-spec fn reaches(jobs: [Job], index: Size, later_by: Minute, limit: Int) -> Bool {
-  any minute in 0..minutes_per_week { load_if_moved(jobs, index, later_by, minute) >= limit }
+spec fn reaches(jobs: [Job], index: Size, later_by: Minute, peak: Int) -> Bool {
+  any minute in 0..minutes_per_week { load_if_moved(jobs, index, later_by, minute) >= peak }
 }
 
 spec fn is_peak_if_moved(jobs: [Job], index: Size, later_by: Minute, peak: Int) -> Bool {

@@ -60,7 +60,8 @@ pub type App {
   pub readonly plan: Plan,
   // Every move that a reload has dropped. Those of one reload are in the old file's order.
   pub readonly dropped: Frozen<List<DroppedMove>>,
-  pub readonly opening_peak: Int,
+  // The week's peak when the file was opened or last reloaded, before any move.
+  pub readonly peak_as_read: Int,
   pub readonly cursor: Hour,
   // A job stays picked when it leaves the cursor's cell, so that it can be nudged further.
   pub readonly picked: Size? = none,
@@ -102,7 +103,7 @@ pub fn App.new(take path: Path, contents: [u8]) -> App {
     file,
     reply: :opened,
     dropped: Frozen.of([]),
-    opening_peak: plan.peak(),
+    peak_as_read: plan.peak(),
     cursor: plan.peak_minute() / minutes_per_hour,
     plan,
   }

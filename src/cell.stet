@@ -50,7 +50,7 @@ fn draw_heading(edit frame: Frame, app: App, timeline: Timeline) {
   frame.put(timeline.left - 8, 1, "at once ", muted)
   for minute in timeline.first_minute..timeline.first_minute + minutes_per_hour by step {
     count = app.plan.peak_between(minute, minute + step)
-    frame.append(grid.count_text(count, 1), heat.style(count, app.opening_peak))
+    frame.append(grid.count_text(count, 1), heat.style(count, app.peak_as_read))
   }
 }
 

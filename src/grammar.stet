@@ -106,8 +106,8 @@ pub spec data Repeat { first: Int, span: Int, interval: Int }
 
 // What a START word means.
 pub spec fn repeat_of(word: [u8]) -> Repeat? {
-  (window, interval_text) = word.cut('/')
-  (first_text, last_text) = window.cut('-')
+  (times, interval_text) = word.cut('/')
+  (first_text, last_text) = times.cut('-')
   first = try time_of(first_text)
   if last_text is none and interval_text is none {
     return Repeat { first, span: 1439, interval: 1440 }

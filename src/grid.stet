@@ -21,7 +21,7 @@ pub fn draw(edit frame: Frame, app: App, rows_per_day: Size) {
     }
   }
 
-  draw_legend(edit frame, app.opening_peak, height(rows_per_day) - 1)
+  draw_legend(edit frame, app.peak_as_read, height(rows_per_day) - 1)
 }
 
 // The cells stretch to fill the width, unless they're so narrow that uneven ones would make two
@@ -56,7 +56,7 @@ fn draw_cell(edit frame: Frame, app: App, hour: Hour, top: Int, rows: Size) {
   room = max(width - 1, 1)
 
   // The number, the brackets and the dot keep the grid usable with no colors.
-  var label = count_text(count, room), style = heat.style(count, app.opening_peak)
+  var label = count_text(count, room), style = heat.style(count, app.peak_as_read)
   if hour == app.cursor {
     style.bold = true
     if label.char_count() + 2 <= width { label = "[{label}]" } else { style.reverse = true }
@@ -86,12 +86,12 @@ fn centered(text: Str, width: Int) -> Text {
   text.pad_start((width + text.char_count()) / 2).pad_end(width)
 }
 
-fn draw_legend(edit frame: Frame, opening_peak: Int, row: Int) {
+fn draw_legend(edit frame: Frame, peak_as_read: Int, row: Int) {
   frame.put(left_edge(frame, 0), row, "Most at once ", muted)
-  hottest = heat.hottest_count(opening_peak)
+  hottest = heat.hottest_count(peak_as_read)
   var shown: Style? = none
   for count in 0..=hottest + 1 {
-    style = heat.style(count, opening_peak)
+    style = heat.style(count, peak_as_read)
     if style != shown {
       frame.append(if count > hottest { " more " } else { " {count} " }, style)
     }

@@ -28,10 +28,10 @@ const least_for_red = 4
 
 // The scale follows the peak that the file had when it was last read, and not the current one, so
 // that the grid cools as the week gets flatter.
-pub fn hottest_count(opening_peak: Int) -> Int { max(opening_peak, least_for_red) }
+pub fn hottest_count(peak_as_read: Int) -> Int { max(peak_as_read, least_for_red) }
 
-pub fn style(count: Int, opening_peak: Int) -> Style {
-  hottest = hottest_count(opening_peak)
+pub fn style(count: Int, peak_as_read: Int) -> Style {
+  hottest = hottest_count(peak_as_read)
   if count == 0 { return idle }
   if count > hottest { return worse_than_before }
 
@@ -44,7 +44,7 @@ test "up to a peak of 8, each count has its own color" {
   for count in 0..=peak { expect style(count, peak) != style(count + 1, peak) }
 }
 
-test "the scale's ends are one job and the opening peak" {
+test "the scale's ends are one job and the peak as it was read" {
   peak = each(4, 9, 1000)
   expect style(1, peak) == ramp[0] and style(2, peak) != ramp[0] and style(peak, peak) == ramp[7]
 }

@@ -69,7 +69,7 @@ fn moved_line(entry: Entry, shift: Minute) -> LogLine {
 }
 
 // The work isn't lost after a reload, a slip of the finger, a signal or a save that failed.
-fn list_lost_moves(app: App) {
+fn list_dropped_and_unsaved_moves(app: App) {
   for move in app.dropped {
     Log.line("heatgrid: dropped: {moved_line(move.entry, move.shift)}")
   }
@@ -86,11 +86,11 @@ fn main() -> u8 {
   contents = io.read(options.file.path()) catch e { return io.report(1, "heatgrid: {e}") }
   var app = App.new(options.file.path(), contents)
   ending = run_on_screen(edit app) catch e {
-    list_lost_moves(app)
+    list_dropped_and_unsaved_moves(app)
     return io.report(1, "heatgrid: can't use the terminal: {e}")
   }
 
-  list_lost_moves(app)
+  list_dropped_and_unsaved_moves(app)
   match ending {
     :quit => 0
     :interrupted => 130  // as a shell reports Ctrl-C

@@ -311,7 +311,7 @@ test "the sample has limits, which its jobs fit, and its backup is offered a tim
   app.perform(:pick_next)
   app.perform(:suggest)
   app.perform(:accept)
-  expect app.timing_text(0) == "daily 05:10" and app.plan.peak() < app.opening_peak
+  expect app.timing_text(0) == "daily 05:10" and app.plan.peak() < app.peak_as_read
 }
 
 test "on a 16-color terminal, only the sample's worst hour has the legend's red" {

@@ -141,7 +141,7 @@ pub data Week {
   // Which job each move was of, and all the shifts before it.
   past: List<(Int, List<Int>)> = [],
   dropped_count: Int = 0,
-  opening_peak: Int = 0,
+  peak_as_read: Int = 0,
   cursor: Int = 0,
   picked: Int? = none,
 }
@@ -150,8 +150,8 @@ pub fn Week.new(jobs: [Job]) -> Week {
   names = List.filled_by(jobs.size, index => "job{index}")
   var week = Week { jobs, names, shifts: jobs.map(_ => 0), saved_shifts: jobs.map(_ => 0) }
   counts = week.hour_counts()
-  week.opening_peak = largest(counts)
-  week.cursor = counts.find(week.opening_peak) else panic("the peak is reached")
+  week.peak_as_read = largest(counts)
+  week.cursor = counts.find(week.peak_as_read) else panic("the peak is reached")
   week
 }
 
@@ -296,7 +296,7 @@ pub fn Week.colors(self, count: Int) -> (u8, u8) {
   if count == 0 { return (234, 240) }
 
   // The shades are spread evenly from one job to red, and a count gets the first that reaches it.
-  red = max(@opening_peak, 4)
+  red = max(@peak_as_read, 4)
   for step, shade in shades {
     if 7 + step * (red - 1) >= 7 * count { return shade }
   }

@@ -59,8 +59,8 @@ pub fn Timing.parse(days: [u8], start: [u8]) -> Timing {
   claim if succeeds { result.days_word == days and result.start_word == start }
 
   is_on_day = parse_days(days) else fail Problem.bad_days
-  (window, interval_text) = start.cut('/')
-  (first_text, last_text) = window.cut('-')
+  (times, interval_text) = start.cut('/')
+  (first_text, last_text) = times.cut('-')
   first = parse_time(first_text) else fail Problem.bad_start
 
   var last: TimeOfDay? = none, interval: Interval = minutes_per_day
@@ -167,9 +167,9 @@ fn Timing.start_after(self, shift: Minute) -> Text {
     word.add("-{last_text}")
   }
 
-  spec window = word
+  spec times = word
   if @start_word.find('/') is some(slash) { word.add(@start_word[slash..]) }
-  proof window_is_replaced(@start_word, window, word)
+  proof interval_is_kept(@start_word, times, word)
   word
 }
 

@@ -21,7 +21,7 @@ test "an interval repeats for 24 hours" {
   expect starts_of("daily", "00:00/1m").size == 10080
 }
 
-test "a window includes its end, and may cross midnight" {
+test "a repeat includes its last time, and may cross midnight" {
   expect starts_of("mon", "09:00-10:00/30m") == [540, 570, 600]
   expect starts_of("mon", "09:00-09:59/30m") == [540, 570]
   expect starts_of("mon", "09:00-09:01/30m") == [540]

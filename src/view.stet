@@ -89,11 +89,11 @@ fn header(app: App, is_wide: Bool) {
     if unsaved > 0 { ui.label("{unsaved} unsaved", style: caution) }
 
     if is_wide { ui.label(app.plan.jobs.size.with_noun("job", "jobs")) }
-    if is_wide and peak != app.opening_peak { ui.label("Opened at peak {app.opening_peak}") }
+    if is_wide and peak != app.peak_as_read { ui.label("Opened at peak {app.peak_as_read}") }
     if peak > 0 {
       ui.label(
         " Peak {peak} at {moment_text(app.plan.peak_minute())} ",
-        style: heat.style(peak, app.opening_peak),
+        style: heat.style(peak, app.peak_as_read),
       )
     }
   })

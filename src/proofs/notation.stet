@@ -153,11 +153,11 @@ proof fn moved_runs(
   }
 }
 
-// A START word keeps its interval when what comes before the slash is replaced.
-proof fn window_is_replaced(word: [u8], window: [u8], new_word: [u8]) {
-  require not window.has('/')
-  require new_word == if word.find('/') is some(slash) { window + word[slash..] } else { window }
-  claim new_word.cut('/').0 == window and new_word.cut('/').1 == word.cut('/').1
+// A START word keeps its interval when the times before its slash are replaced.
+proof fn interval_is_kept(word: [u8], times: [u8], new_word: [u8]) {
+  require not times.has('/')
+  require new_word == if word.find('/') is some(slash) { times + word[slash..] } else { times }
+  claim new_word.cut('/').0 == times and new_word.cut('/').1 == word.cut('/').1
 }
 
 pub proof fn days_are_plain(word: [u8]) {
@@ -177,8 +177,8 @@ pub proof fn start_is_plain(word: [u8]) {
   require repeat_of(word) is not none
   claim grammar.is_plain_word(word)
 
-  (window, interval) = word.cut('/')
-  prove grammar.is_plain_word(window)
+  (times, interval) = word.cut('/')
+  prove grammar.is_plain_word(times)
 
   if interval is some(text) { seconds_are_plain(text, 0) }
 }

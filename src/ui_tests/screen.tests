@@ -157,7 +157,7 @@ fn expected_runs(week: Week, index: Int) -> Text {
 
 // Each shade is shown once, with the least count that has it.
 fn check_legend(frame: Frame, week: Week) {
-  red = max(week.opening_peak, 4)
+  red = max(week.peak_as_read, 4)
   var expected = List<(Char, Color)>()
   for count in 0..=red + 1 {
     if count > 0 and week.colors(count) == week.colors(count - 1) { continue }
