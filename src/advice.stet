@@ -104,15 +104,6 @@ pub fn suggest(plan: Plan, index: Size) -> Advice {
     :stay(obstacle) => obstacle_to(plan.jobs, index, plan.peak()) == obstacle
   }
 
-  // With no limit, it says that nothing helps exactly when nothing does, and never anything else.
-  claim if job.limit is :any_time {
-    if can_be_helped(plan.jobs, index) {
-      result is :move(_)
-    } else {
-      result is :stay(:nothing_helps)
-    }
-  }
-
   // A suggestion is a real gain unless it brings the job inside, and its figures are true.
   claim if result is :move(suggestion) {
     score_of(suggestion.before) == score_if_moved(plan.jobs, index, 0)
