@@ -254,10 +254,7 @@ pub fn App.reload(edit self) {
 
 // The job's days and start as a save would write them, if it were `later_by` later than it is now.
 pub fn App.timing_text(self, index: Size, later_by: Minute = 0) -> Text {
-  timing = @file.schedule.entries[index].timing
-  shift = wrap(@plan.jobs[index].shift + later_by)
-  (days, start) = timing.words_after(shift)
-  "{days} {start}"
+  @file.schedule.entries[index].timing.text_after(wrap(@plan.jobs[index].shift + later_by))
 }
 
 fn App.look_at_next_peak(edit self) {

@@ -62,8 +62,7 @@ fn run_on_screen(edit app: App) -> ui.Ending {
 
 // The job's line, if it were `shift` later, without its spacing or comment.
 fn moved_line(entry: Entry, shift: Minute) -> LogLine {
-  (days, start) = entry.timing.words_after(shift)
-  var line = "{days} {start} {entry.duration_text} {entry.name}"
+  var line = "{entry.timing.text_after(shift)} {entry.duration_text} {entry.name}"
   if entry.limit is not :any_time { line.add(" {entry.limit_text}") }
   system.unquoted_line(line)
 }

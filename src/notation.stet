@@ -136,6 +136,12 @@ pub fn Timing.words_after(self, shift: Minute) -> (Text, Text) {
   (days, start)
 }
 
+// Those two words as they're shown, such as "mon-fri 02:05".
+pub fn Timing.text_after(self, shift: Minute) -> Text {
+  (days, start) = @words_after(shift)
+  "{days} {start}"
+}
+
 // The DAYS word for this timing once it's `shift` later. It changes only if the first start has
 // crossed midnight. Each name is replaced where it stands, so columns stay lined up.
 fn Timing.days_after(self, shift: Minute) -> Text {
@@ -239,6 +245,10 @@ pub fn parse_limit(words: [[u8]]) -> Limit {
   :windows(Frozen.of(windows))
 }
 
+// Hours that close when they open last until the next day.
+const all_day = "00:00-00:00"
+const every_day = "daily"
+
 // Reads the window that begins at this word. The next word is its hours, unless that has an @ too.
 fn parse_window(words: [[u8]], at: Size) -> Window? {
   require at < words.size, words[at].starts_with("@")
@@ -251,7 +261,9 @@ fn parse_window(words: [[u8]], at: Size) -> Window? {
 
   text = words[at][1..]
   if words.get(at + 1) is some(next) and not next.starts_with("@") { return window_of(text, next) }
-  window_of(text, "00:00-00:00") else window_of("daily", text)
+
+  // A word by itself is either days or hours, and the part that it leaves out is no restriction.
+  window_of(text, all_day) else window_of(every_day, text)
 }
 
 fn window_of(days: [u8], hours: [u8]) -> Window? {

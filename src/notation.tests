@@ -71,8 +71,7 @@ test "wrong durations are refused" {
 }
 
 fn words_after(days: Str, start: Str, minutes: Int) -> Text {
-  words = Timing.parse(days, start).words_after(wrap(minutes))
-  "{words.0} {words.1}"
+  Timing.parse(days, start).text_after(wrap(minutes))
 }
 
 test "a move within the day changes only the times" {

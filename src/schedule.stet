@@ -168,8 +168,17 @@ pub proof fn revision_has_the_moved_jobs(
   }
 }
 
-// Returns the file's lines with each entry's times moved by its shift.
-pub fn Schedule.revised_lines(self, shifts: [Minute]) -> List<List<u8>> {
+// Returns the whole file, with each entry's times moved by its shift.
+pub fn Schedule.revised(self, shifts: [Minute]) -> List<u8> {
+  require shifts.size == @entries.size
+  claim @is_revision(shifts, lines_of(result))
+
+  lines = @revised_lines(shifts)
+  proof revision_splits_back(self, shifts, lines)
+  lines.join("")
+}
+
+fn Schedule.revised_lines(self, shifts: [Minute]) -> List<List<u8>> {
   require shifts.size == @entries.size
   claim @is_revision(shifts, result)
 
@@ -181,16 +190,6 @@ pub fn Schedule.revised_lines(self, shifts: [Minute]) -> List<List<u8>> {
   }
 
   lines
-}
-
-// Returns the whole file, as `revised_lines` has it.
-pub fn Schedule.revised(self, shifts: [Minute]) -> List<u8> {
-  require shifts.size == @entries.size
-  claim @is_revision(shifts, lines_of(result))
-
-  lines = @revised_lines(shifts)
-  proof revision_splits_back(self, shifts, lines)
-  lines.join("")
 }
 
 fn Entry.revise(self, text: [u8], shift: Minute) -> List<u8> {
