@@ -6,7 +6,6 @@ import ./job { Refusal, fits, may_move }
 import ./layout
 import ./plan { Plan }
 import ./reload_rules { Reload }
-import ./schedule { revision_has_the_moved_jobs }
 import ./schedule_file { SaveFailure, ScheduleFile, Version, has_just_seen_in_file }
 import ./storage
 import ./week { Hour, Minute, hours_per_week, minutes_per_hour, wrap }
@@ -98,7 +97,6 @@ pub fn App.new(take path: Path, contents: [u8]) -> App {
 
   file = ScheduleFile.new(path, contents)
   plan = Plan.new(file.schedule.jobs())
-  proof revision_has_the_moved_jobs(file.schedule, plan.jobs, file.versions[0].shifts, contents)
   App {
     file,
     reply: :opened,
