@@ -1,5 +1,5 @@
-// What README.md says that a schedule's words mean. This is only for claims, and none of it runs.
-// It shares no code with the reader that's proved against it.
+// What README.md and NOTES.md say that a schedule's words mean. This is only for claims, and none
+// of it runs. It shares no code with the reader that's proved against it.
 import ./job { RunLength, going }
 import ./limit { Limit }
 import ./week { Minute }
